@@ -1,0 +1,17 @@
+# Notes
+
+## Open questions
+- **Does "no item appears twice" cover equal items in two lists?** SPEC.md gives items no identity,
+  so we take it to mean that each entry of each list is used at most once. Items are never compared,
+  and a post that the caller puts in two lists comes out twice.
+
+## Rules that must always hold
+1. Every source keeps its own order, and each of my items is either in the blend once or in the
+   leftovers.
+2. Each position goes to the permitted source that is furthest behind its share.
+3. Without placement rules or exhausted sources, each full cycle holds exactly the weighted counts.
+4. A position that I reserved goes to its source, as long as that source has an item.
+5. Two items of a spaced source are never closer than I allowed, even across batches.
+6. A source that runs out is handled by the policy that I stated, and a batch never ends early
+   without saying why.
+7. Blending in several batches gives the same list as blending once.

@@ -1,0 +1,2 @@
+# blend
+Interleaves several lists in whole-number proportions.
