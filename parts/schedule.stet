@@ -1,0 +1,65 @@
+// Decides which source fills each position. It never sees the items, only how many there are.
+
+part of blend
+
+// One source while a batch is being scheduled.
+type Lane { source: Source, turns: i128, remaining: Size }
+
+type Schedule { lanes: List<Lane> }
+
+fn Schedule.new(plan: Plan, sizes: [Size]) -> Schedule {
+  Schedule {
+    lanes: List.filled_by(sizes.size, i => Lane {
+      source: plan.sources[i],
+      turns: 0,
+      remaining: sizes[i],
+    }),
+  }
+}
+
+// Fills positions for as long as it can, and returns the source of each.
+fn Schedule.run(edit self) -> (List<Size>, Ending) {
+  var sources = List<Size>()
+  loop {
+    due = @furthest_behind() else return (sources, :none_permitted)
+    if @lanes[due].remaining == 0 { return (sources, :ran_out(due)) }
+    @advance(due)
+    sources.push(due)
+  }
+}
+
+fn Lane.is_permitted(self) -> Bool { @source.weight > 0 }
+
+// The permitted sources share out the turns that they've had between them, and the one that's being
+// decided, in proportion to their weights. Returns the one whose own turns fall furthest short of
+// its share. A tie goes to the earliest in the plan.
+fn Schedule.furthest_behind(self) -> Size? {
+  var all_weight: i128 = 0, all_turns: i128 = 1
+  for lane in @lanes {
+    if lane.is_permitted() {
+      all_weight += lane.source.weight
+      all_turns += lane.turns
+    }
+  }
+
+  var furthest: Size? = none, largest: i128 = 0
+  for index, lane in @lanes {
+    if not lane.is_permitted() { continue }
+
+    // This is share - turns, multiplied by all_weight to keep it whole.
+    shortfall = all_turns * lane.source.weight - lane.turns * all_weight
+    if furthest is none or shortfall > largest {
+      furthest = index
+      largest = shortfall
+    }
+  }
+
+  furthest
+}
+
+// Gives the next position to a source that has an item.
+fn Schedule.advance(edit self, chosen: Size) {
+  edit lane = @lanes[chosen]
+  lane.remaining -= 1
+  lane.turns += 1
+}
