@@ -3,29 +3,35 @@
 part of blend
 
 // One source while a batch is being scheduled.
-type Lane { source: Source, turns: i128, remaining: Size }
+type Lane { source: Source, progress: Progress, remaining: Size }
 
-type Schedule { lanes: List<Lane> }
+type Schedule { position: Size, lanes: List<Lane> }
 
-fn Schedule.new(plan: Plan, sizes: [Size]) -> Schedule {
-  Schedule {
-    lanes: List.filled_by(sizes.size, i => Lane {
-      source: plan.sources[i],
-      turns: 0,
-      remaining: sizes[i],
-    }),
-  }
+fn Schedule.new(plan: Plan, cursor: Cursor, sizes: [Size]) -> Schedule {
+  lanes = List.filled_by(sizes.size, i => Lane {
+    source: plan.sources[i],
+    progress: cursor.progress[i],
+    remaining: sizes[i],
+  })
+
+  Schedule { position: cursor.position, lanes }
 }
 
-// Fills positions for as long as it can, and returns the source of each.
-fn Schedule.run(edit self) -> (List<Size>, Ending) {
+fn Schedule.cursor(self) -> Cursor {
+  Cursor { position: @position, progress: @lanes.map(lane => lane.progress) }
+}
+
+// Fills positions until it can't or has filled `limit`, and returns the source of each.
+fn Schedule.run(edit self, limit: Size?) -> (List<Size>, Ending) {
   var sources = List<Size>()
-  loop {
+  while sources.size != limit {
     due = @furthest_behind() else return (sources, :none_permitted)
     if @lanes[due].remaining == 0 { return (sources, :ran_out(due)) }
     @advance(due)
     sources.push(due)
   }
+
+  (sources, :full)
 }
 
 fn Lane.is_permitted(self) -> Bool { @source.weight > 0 }
@@ -38,7 +44,7 @@ fn Schedule.furthest_behind(self) -> Size? {
   for lane in @lanes {
     if lane.is_permitted() {
       all_weight += lane.source.weight
-      all_turns += lane.turns
+      all_turns += lane.progress.turns
     }
   }
 
@@ -47,7 +53,7 @@ fn Schedule.furthest_behind(self) -> Size? {
     if not lane.is_permitted() { continue }
 
     // This is share - turns, multiplied by all_weight to keep it whole.
-    shortfall = all_turns * lane.source.weight - lane.turns * all_weight
+    shortfall = all_turns * lane.source.weight - lane.progress.turns * all_weight
     if furthest is none or shortfall > largest {
       furthest = index
       largest = shortfall
@@ -61,5 +67,6 @@ fn Schedule.furthest_behind(self) -> Size? {
 fn Schedule.advance(edit self, chosen: Size) {
   edit lane = @lanes[chosen]
   lane.remaining -= 1
-  lane.turns += 1
+  lane.progress.turns += 1
+  @position += 1
 }

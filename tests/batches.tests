@@ -1,0 +1,41 @@
+import ./helpers { lists_of, pattern, weighted }
+
+test "a batch can end in the middle of a cycle, and the next one picks up there" {
+  plan = weighted([5, 2])
+  lists = lists_of([10, 6])
+  once = plan.blend(lists)
+  cut = each(0..=14)
+
+  first = plan.blend(lists, limit: cut)
+  expect first.items.size == cut and first.next.position == cut and first.ending == :full
+
+  second = plan.blend(first.leftovers, from: first.next)
+  expect first.items + second.items == once.items
+  expect first.sources + second.sources == once.sources
+  expect second.leftovers == once.leftovers and second.next == once.next
+  expect second.ending == once.ending
+}
+
+test "a source that ran out can be refilled, as if it had had the items all along" {
+  plan = weighted([5, 2])
+  first = plan.blend(lists_of([10, 1]))
+  expect pattern(first) == "abaaa" and first.ending == :ran_out(1)
+
+  second = plan.blend([first.leftovers[0], ["b1", "b2", "b3"]], from: first.next)
+  expect first.items + second.items == plan.blend(lists_of([10, 4])).items
+}
+
+test "a cursor can be used again, to retry a batch" {
+  plan = weighted([2, 1])
+  first = plan.blend(lists_of([4, 2]), limit: 1)
+  for _ in 0..2 {
+    expect pattern(plan.blend(first.leftovers, from: first.next)) == "baaba"
+  }
+}
+
+test "a cursor from other weights is refused" {
+  cursor = weighted([5, 2]).blend(lists_of([9, 9]), limit: 3).next
+  expect weighted([2, 5]).blend(lists_of([9, 9]), from: cursor) fails :wrong_cursor
+  expect weighted([5]).blend(lists_of([9]), from: cursor) fails :wrong_cursor
+  expect weighted([5, 2, 1]).blend(lists_of([9, 9, 9]), from: cursor) fails :wrong_cursor
+}
