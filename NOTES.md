@@ -15,3 +15,7 @@
 6. A source that runs out is handled by the policy that I stated, and a batch never ends early
    without saying why.
 7. Blending in several batches gives the same list as blending once.
+
+## Other rules
+- A skipped source forfeits turns as the others take theirs: before a source takes a turn by weight,
+  each skipped one is brought up to as many cycles' worth of turns as that source has, rounded down.

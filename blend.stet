@@ -16,7 +16,7 @@ pub data Batch<T: Owned> {
 
 // Why a batch has no more items.
 //   full            It has as many as its limit allows.
-//   ran_out         It's the turn of this source, and its list is empty.
+//   ran_out         It's the turn of this source, whose list is empty and whose policy is :stop.
 //   none_permitted  No source may take the next position.
 pub type Ending = full | ran_out(Size) | none_permitted
 

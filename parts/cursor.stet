@@ -10,6 +10,7 @@ pub type Cursor {
 
 pub Cursor is Equal
 
+// `turns` counts a source's items, and the turns that it forfeited while it was skipped.
 // The weight is kept because turns only mean something under the weights that they were taken by.
 data Progress { weight: Size, turns: i128 = 0 }
 

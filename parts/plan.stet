@@ -6,9 +6,16 @@ part of blend
 // blend gets.
 pub const max_total_weight = 1_000_000_000
 
+// What to do when a source has no items left.
+//   stop  End the batch when its turn comes. Refill it and continue, and nothing has changed.
+//   skip  Let the other sources share its turns. If it's refilled, it doesn't get those back.
+pub type WhenEmpty = stop | skip
+
 pub data Source {
   // How many items this source supplies in each cycle.
   weight: Size,
+
+  when_empty: WhenEmpty,
 }
 
 pub type Plan { sources: List<Source> }

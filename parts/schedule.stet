@@ -27,6 +27,7 @@ fn Schedule.run(edit self, limit: Size?) -> (List<Size>, Ending) {
   while sources.size != limit {
     due = @furthest_behind() else return (sources, :none_permitted)
     if @lanes[due].remaining == 0 { return (sources, :ran_out(due)) }
+    @forfeit_skipped_turns(due)
     @advance(due)
     sources.push(due)
   }
@@ -34,7 +35,10 @@ fn Schedule.run(edit self, limit: Size?) -> (List<Size>, Ending) {
   (sources, :full)
 }
 
-fn Lane.is_permitted(self) -> Bool { @source.weight > 0 }
+fn Lane.is_skipped(self) -> Bool { @remaining == 0 and @source.when_empty == :skip }
+
+// An empty source that isn't skipped is still permitted, so that the batch stops at its turn.
+fn Lane.is_permitted(self) -> Bool { @source.weight > 0 and not @is_skipped() }
 
 // The permitted sources share out the turns that they've had between them, and the one that's being
 // decided, in proportion to their weights. Returns the one whose own turns fall furthest short of
@@ -61,6 +65,17 @@ fn Schedule.furthest_behind(self) -> Size? {
   }
 
   furthest
+}
+
+// Keeps each skipped source level with the one that's about to take a turn. Otherwise it would fall
+// ever further behind, and flood the blend as soon as it was refilled.
+fn Schedule.forfeit_skipped_turns(edit self, due: Size) {
+  pace = @lanes[due].progress
+  for edit lane in @lanes {
+    if lane.is_skipped() {
+      lane.progress.turns = max(lane.progress.turns, pace.turns * lane.source.weight / pace.weight)
+    }
+  }
 }
 
 // Gives the next position to a source that has an item.
