@@ -4,6 +4,8 @@
 - **Does "no item appears twice" cover equal items in two lists?** SPEC.md gives items no identity,
   so we take it to mean that each entry of each list is used at most once. Items are never compared,
   and a post that the caller puts in two lists comes out twice.
+- **Does an item in a reserved position count toward its source's share?** We say yes, so reserving
+  positions for a weighted source moves its items and doesn't add to them.
 
 ## Rules that must always hold
 1. Every source keeps its own order, and each of my items is either in the blend once or in the
@@ -19,3 +21,4 @@
 ## Other rules
 - A skipped source forfeits turns as the others take theirs: before a source takes a turn by weight,
   each skipped one is brought up to as many cycles' worth of turns as that source has, rounded down.
+- A position that's listed twice for one source is reserved once.

@@ -12,20 +12,27 @@ pub const max_total_weight = 1_000_000_000
 pub type WhenEmpty = stop | skip
 
 pub data Source {
-  // How many items this source supplies in each cycle.
+  // How many items this source supplies in each cycle. With 0, it only fills reserved positions.
   weight: Size,
 
   when_empty: WhenEmpty,
+
+  // The positions that go to this source, in any order. They count from 0 at the start of the first
+  // batch, so the third is 2. The items there count toward the source's share.
+  reserved: List<Size> = [],
 }
 
+// Each source's reserved positions are in rising order.
 pub type Plan { sources: List<Source> }
 
-pub type PlanError = weights_too_large
+pub type PlanError = weights_too_large | reserved_twice(position: Size, first: Size, second: Size)
 
 PlanError is Shown {
   fn text(self) -> Text {
     match self {
       :weights_too_large => "the weights add up to more than {max_total_weight.with_commas()}"
+      :reserved_twice(position, first, second) =>
+        "position {position} is reserved for both source {first} and source {second}"
     }
   }
 }
@@ -33,5 +40,20 @@ PlanError is Shown {
 pub fn Plan.new(take sources: List<Source>) -> Plan fails PlanError {
   if sources.sum(source => i128(source.weight)) > max_total_weight { fail :weights_too_large }
 
+  var owners = Map<Size, Size>()
+  for index, edit source in sources {
+    source.reserved.sort()
+    source.reserved.dedup()
+    for position in source.reserved {
+      if owners.get(position) is some(owner) { fail :reserved_twice(position, owner, index) }
+      owners[position] = index
+    }
+  }
+
   Plan { sources }
+}
+
+// Returns the first of this source's reserved positions that isn't before `position`.
+fn Source.next_reserved(self, position: Size) -> Size? {
+  @reserved.get(@reserved.partition_point(reserved => reserved < position))
 }

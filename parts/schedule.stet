@@ -25,9 +25,10 @@ fn Schedule.cursor(self) -> Cursor {
 fn Schedule.run(edit self, limit: Size?) -> (List<Size>, Ending) {
   var sources = List<Size>()
   while sources.size != limit {
-    due = @furthest_behind() else return (sources, :none_permitted)
+    owner = @reserved_for()
+    due = owner else @furthest_behind() else return (sources, :none_permitted)
     if @lanes[due].remaining == 0 { return (sources, :ran_out(due)) }
-    @forfeit_skipped_turns(due)
+    if owner is none { @forfeit_skipped_turns(due) }
     @advance(due)
     sources.push(due)
   }
@@ -36,6 +37,13 @@ fn Schedule.run(edit self, limit: Size?) -> (List<Size>, Ending) {
 }
 
 fn Lane.is_skipped(self) -> Bool { @remaining == 0 and @source.when_empty == :skip }
+
+// Returns the source that the next position is reserved for, unless that source is skipped.
+fn Schedule.reserved_for(self) -> Size? {
+  @lanes.find_where(
+    lane => lane.source.next_reserved(@position) == @position and not lane.is_skipped()
+  )
+}
 
 // An empty source that isn't skipped is still permitted, so that the batch stops at its turn.
 fn Lane.is_permitted(self) -> Bool { @source.weight > 0 and not @is_skipped() }

@@ -1,0 +1,44 @@
+import blend { Plan, Source }
+import ./helpers { lists_of, pattern }
+
+const posts = Source { weight: 5, when_empty: :stop }
+const suggestions = Source { weight: 2, when_empty: :skip }
+const notices = Source { weight: 0, when_empty: :skip, reserved: [2] }
+
+test "a notice goes in the third position, and nowhere else" {
+  batch = Plan.new([posts, suggestions, notices]).blend(lists_of([10, 4, 3]))
+  expect pattern(batch) == "abcaaabaabaaaba"
+  expect batch.leftovers[2] == ["c1", "c2"]
+}
+
+test "positions count from the start of the first batch" {
+  plan = Plan.new([posts, Source { ..notices, reserved: [6, 1, 6] }])
+  first = plan.blend(lists_of([9, 9]), limit: 4)
+  second = plan.blend(first.leftovers, limit: 4, from: first.next)
+  expect pattern(first) == "abaa" and pattern(second) == "aaba"
+}
+
+test "a reserved item counts toward its source's share" {
+  plan = Plan.new([posts, Source { ..suggestions, reserved: [0, 1] }])
+  expect pattern(plan.blend(lists_of([10, 4]))) == "bbaaaaa" + "abaaaba"
+}
+
+test "a skipped source gives up its reserved position" {
+  expect pattern(Plan.new([posts, suggestions, notices]).blend(lists_of([5, 2, 0]))) == "abaaaba"
+}
+
+test "with :stop, the batch ends at an empty source's reserved position" {
+  batch = Plan.new([posts, Source { ..notices, when_empty: :stop }]).blend(lists_of([5, 0]))
+  expect pattern(batch) == "aa" and batch.ending == :ran_out(1)
+}
+
+test "a reserved item isn't moved up when the blend ends before its position" {
+  batch = Plan.new([suggestions, notices]).blend(lists_of([1, 1]))
+  expect pattern(batch) == "a" and batch.ending == :none_permitted
+  expect batch.leftovers == [[], ["b0"]]
+}
+
+test "two sources can't reserve one position" {
+  clash = Source { ..suggestions, reserved: [9, 2] }
+  expect Plan.new([posts, clash, notices]) fails :reserved_twice(2, 1, 2)
+}
