@@ -6,6 +6,8 @@
   and a post that the caller puts in two lists comes out twice.
 - **Does an item in a reserved position count toward its source's share?** We say yes, so reserving
   positions for a weighted source moves its items and doesn't add to them.
+- **What is a share while some source isn't permitted?** We divide among the permitted sources
+  alone, so posts and suggestions stay at five to two however much the promotions are held back.
 
 ## Rules that must always hold
 1. Every source keeps its own order, and each of my items is either in the blend once or in the
@@ -22,3 +24,4 @@
 - A skipped source forfeits turns as the others take theirs: before a source takes a turn by weight,
   each skipped one is brought up to as many cycles' worth of turns as that source has, rounded down.
 - A position that's listed twice for one source is reserved once.
+- A spaced source that was held back catches up on its share as soon as its gap allows.

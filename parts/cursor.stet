@@ -10,18 +10,32 @@ pub type Cursor {
 
 pub Cursor is Equal
 
-// `turns` counts a source's items, and the turns that it forfeited while it was skipped.
-// The weight is kept because turns only mean something under the weights that they were taken by.
-data Progress { weight: Size, turns: i128 = 0 }
+// One source's part of a cursor.
+data Progress {
+  // The rules that the turns were taken under.
+  weight: Size,
+  min_gap: Size,
+
+  turns: i128 = 0,  // Its items so far, and the turns that it forfeited while it was skipped.
+  last_position: Size? = none,  // Where its latest item is.
+}
 
 // Returns the cursor of a blend that has no items yet.
 pub fn Plan.start(self) -> Cursor {
-  Cursor { position: 0, progress: @sources.map(source => Progress { weight: source.weight }) }
+  progress = @sources.map(source => Progress { weight: source.weight, min_gap: source.min_gap })
+  Cursor { position: 0, progress }
 }
 
-// Whether a blend by this plan can go on from the cursor. Under other weights, a source would look
-// far behind, and fill whole batches to catch up.
+// Whether a blend by this plan can go on from the cursor.
 fn Plan.accepts(self, cursor: Cursor) -> Bool {
   cursor.progress.size == @sources.size
-    and every i, source in @sources { cursor.progress[i].weight == source.weight }
+    and every i, source in @sources { source.accepts(cursor.progress[i], cursor.position) }
+}
+
+// Under another weight or gap, a source could be far behind, and fill whole batches to catch up.
+// Its reserved positions can change, unless the next one is too close to its latest item.
+fn Source.accepts(self, progress: Progress, position: Size) -> Bool {
+  progress.weight == @weight
+    and progress.min_gap == @min_gap
+    and @is_spaced(progress.last_position, @next_reserved(position))
 }

@@ -20,12 +20,19 @@ pub data Source {
   // The positions that go to this source, in any order. They count from 0 at the start of the first
   // batch, so the third is 2. The items there count toward the source's share.
   reserved: List<Size> = [],
+
+  // At least this many other items come between any two of this source's, even if that leaves it
+  // short of its share.
+  min_gap: Size = 0,
 }
 
 // Each source's reserved positions are in rising order.
 pub type Plan { sources: List<Source> }
 
-pub type PlanError = weights_too_large | reserved_twice(position: Size, first: Size, second: Size)
+pub type PlanError =
+  | weights_too_large
+  | reserved_twice(position: Size, first: Size, second: Size)
+  | reserved_too_close(source: Size, earlier: Size, later: Size)
 
 PlanError is Shown {
   fn text(self) -> Text {
@@ -33,6 +40,8 @@ PlanError is Shown {
       :weights_too_large => "the weights add up to more than {max_total_weight.with_commas()}"
       :reserved_twice(position, first, second) =>
         "position {position} is reserved for both source {first} and source {second}"
+      :reserved_too_close(source, earlier, later) =>
+        "source {source} reserves positions {earlier} and {later}, which its min_gap doesn't allow"
     }
   }
 }
@@ -44,6 +53,11 @@ pub fn Plan.new(take sources: List<Source>) -> Plan fails PlanError {
   for index, edit source in sources {
     source.reserved.sort()
     source.reserved.dedup()
+    for i in 1..source.reserved.size {
+      (earlier, later) = (source.reserved[i - 1], source.reserved[i])
+      if not source.is_spaced(earlier, later) { fail :reserved_too_close(index, earlier, later) }
+    }
+
     for position in source.reserved {
       if owners.get(position) is some(owner) { fail :reserved_twice(position, owner, index) }
       owners[position] = index
@@ -56,4 +70,9 @@ pub fn Plan.new(take sources: List<Source>) -> Plan fails PlanError {
 // Returns the first of this source's reserved positions that isn't before `position`.
 fn Source.next_reserved(self, position: Size) -> Size? {
   @reserved.get(@reserved.partition_point(reserved => reserved < position))
+}
+
+// Whether this source may have items at both positions. One that's none rules nothing out.
+fn Source.is_spaced(self, earlier: Size?, later: Size?) -> Bool {
+  (later else return true) - (earlier else return true) > @min_gap
 }

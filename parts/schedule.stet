@@ -45,8 +45,14 @@ fn Schedule.reserved_for(self) -> Size? {
   )
 }
 
-// An empty source that isn't skipped is still permitted, so that the batch stops at its turn.
-fn Lane.is_permitted(self) -> Bool { @source.weight > 0 and not @is_skipped() }
+// Whether this source may compete for a position that isn't reserved. An empty one that isn't
+// skipped still competes, so that the batch stops at its turn.
+fn Lane.is_permitted(self, position: Size) -> Bool {
+  @source.weight > 0
+    and not @is_skipped()
+    and @source.is_spaced(@progress.last_position, position)
+    and @source.is_spaced(position, @source.next_reserved(position))
+}
 
 // The permitted sources share out the turns that they've had between them, and the one that's being
 // decided, in proportion to their weights. Returns the one whose own turns fall furthest short of
@@ -54,7 +60,7 @@ fn Lane.is_permitted(self) -> Bool { @source.weight > 0 and not @is_skipped() }
 fn Schedule.furthest_behind(self) -> Size? {
   var all_weight: i128 = 0, all_turns: i128 = 1
   for lane in @lanes {
-    if lane.is_permitted() {
+    if lane.is_permitted(@position) {
       all_weight += lane.source.weight
       all_turns += lane.progress.turns
     }
@@ -62,7 +68,7 @@ fn Schedule.furthest_behind(self) -> Size? {
 
   var furthest: Size? = none, largest: i128 = 0
   for index, lane in @lanes {
-    if not lane.is_permitted() { continue }
+    if not lane.is_permitted(@position) { continue }
 
     // This is share - turns, multiplied by all_weight to keep it whole.
     shortfall = all_turns * lane.source.weight - lane.progress.turns * all_weight
@@ -91,5 +97,6 @@ fn Schedule.advance(edit self, chosen: Size) {
   edit lane = @lanes[chosen]
   lane.remaining -= 1
   lane.progress.turns += 1
+  lane.progress.last_position = @position
   @position += 1
 }

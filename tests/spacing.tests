@@ -1,0 +1,67 @@
+import blend { Plan, Source }
+import ./helpers { lists_of, pattern }
+
+const posts = Source { weight: 1, when_empty: :skip }
+const promotions = Source { weight: 1, when_empty: :skip, min_gap: 2 }
+
+test "promotions keep their distance, even if that leaves them short of their share" {
+  expect pattern(Plan.new([posts, promotions]).blend(lists_of([6, 3]))) == "abaabaaba"
+}
+
+test "the gap holds across batches" {
+  plan = Plan.new([posts, promotions])
+  first = plan.blend(lists_of([6, 3]), limit: 2)
+  expect pattern(first) == "ab"
+  expect pattern(plan.blend(first.leftovers, from: first.next)) == "aabaaba"
+}
+
+test "the blend ends rather than put two promotions together" {
+  batch = Plan.new([posts, promotions]).blend(lists_of([2, 3]))
+  expect pattern(batch) == "aba" and batch.ending == :none_permitted
+  expect batch.leftovers == [[], ["b1", "b2"]]
+}
+
+test "a gap that the share leaves room for costs the source nothing" {
+  plan = Plan.new([Source { ..posts, weight: 3 }, Source { ..promotions, min_gap: 3 }])
+  expect pattern(plan.blend(lists_of([300, 100]))) == "aaba".repeat(100)
+}
+
+test "the others keep their own ratio while promotions are held back" {
+  plan = Plan.new([
+    Source { ..posts, weight: 5 },
+    Source { ..posts, weight: 2 },
+    Source { ..promotions, weight: 7, min_gap: 7 },
+  ])
+
+  all = pattern(plan.blend(lists_of([999, 999, 999]), limit: 800))
+  expect (all.count("a"), all.count("b"), all.count("c")) == (500, 200, 100)
+}
+
+test "a promotion isn't put just before its source's reserved position" {
+  plan = Plan.new([posts, Source { ..promotions, reserved: [3] }])
+  expect pattern(plan.blend(lists_of([5, 2]))) == "aaabaab"
+}
+
+test "a source's reserved positions have to respect its own gap" {
+  expect Plan.new([posts, Source { ..promotions, reserved: [6, 4] }]) fails :reserved_too_close(
+    1,
+    4,
+    6,
+  )
+  plan = Plan.new([posts, Source { ..promotions, reserved: [3, 0] }])
+  expect pattern(plan.blend(lists_of([2, 2]))) == "baab"
+}
+
+test "a gap can be longer than any blend" {
+  plan = Plan.new([posts, Source { ..promotions, min_gap: 1 << 56 }])
+  expect pattern(plan.blend(lists_of([4, 4]))) == "abaaa"
+}
+
+test "between batches, reserved positions can change but a gap can't" {
+  first = Plan.new([posts, promotions]).blend(lists_of([6, 3]), limit: 2)
+  later = Plan.new([posts, Source { ..promotions, reserved: [5] }])
+  expect pattern(later.blend(first.leftovers, from: first.next)) == "aaabaab"
+
+  changed = each(Source { ..promotions, reserved: [3] }, Source { ..promotions, min_gap: 0 })
+  expect Plan.new([posts, changed]).blend(first.leftovers, from: first.next) fails :wrong_cursor
+}
