@@ -1,0 +1,137 @@
+// Compares the package with a slow model, which works each position out from the blend so far.
+
+import blend { Ending, Plan, Source, WhenEmpty }
+import ./helpers { lists_of }
+
+// The ranges are small, so that the rules often get in each other's way.
+type Few = Int where 0 <= it <= 4
+type Some = Int where 0 <= it <= 24
+
+data Drawn { weight: Few, when_empty: WhenEmpty, min_gap: Few, size: Some, refill: Few }
+
+// Makes a valid plan's sources. `owners` proposes a source for each position, and is ignored where
+// there's no such source or its gap is in the way.
+fn sources_of(drawn: [Drawn], owners: [Some]) -> List<Source> {
+  var sources =
+    drawn.map(it => Source { weight: it.weight, when_empty: it.when_empty, min_gap: it.min_gap })
+  for position, owner in owners {
+    edit source = sources.get(owner) else continue
+    if source.reserved.all(other => position - other > source.min_gap) {
+      source.reserved.insert(0, position)
+    }
+  }
+
+  sources
+}
+
+type Model {
+  sources: List<Source>,
+  lists: List<List<Text>>,
+  forfeited: List<Int>,
+  items: List<Text> = [],
+  history: List<Size> = [],
+}
+
+fn Model.turns(self, source: Int) -> Int { @history.count(it => it == source) + @forfeited[source] }
+
+fn Model.is_skipped(self, source: Int) -> Bool {
+  @lists[source].is_empty() and @sources[source].when_empty == :skip
+}
+
+fn Model.is_permitted(self, source: Int) -> Bool {
+  rules = @sources[source]
+  here = @history.size
+  rules.weight > 0
+    and not @is_skipped(source)
+    and not @history.last_items(rules.min_gap).has(source)
+    and not rules.reserved.any(position => here < position <= here + rules.min_gap)
+}
+
+// How many items a source is behind. Floats are rounded to 9 places, so that a tie is a tie.
+fn Model.behind(self, source: Int, permitted: [Int]) -> F64 {
+  fraction = F64(@sources[source].weight) / F64(permitted.sum(it => @sources[it].weight))
+  share = fraction * F64(permitted.sum(it => @turns(it)) + 1)
+  ((share - F64(@turns(source))) * 1e9).round()
+}
+
+// Adds one item, or says why it can't.
+fn Model.step(edit self) -> Ending? {
+  all = List.filled_by(@sources.size, source => source)
+  owners = all.filter(it => @sources[it].reserved.has(@history.size) and not @is_skipped(it))
+  permitted = all.filter(it => @is_permitted(it))
+  furthest =
+    permitted.filter(a => permitted.all(b => @behind(a, permitted) >= @behind(b, permitted)))
+
+  source = (owners + furthest).first() else return :none_permitted
+  if @lists[source].is_empty() { return :ran_out(source) }
+
+  for other in all.filter(it => owners.is_empty() and @is_skipped(it)) {
+    while (@turns(other) + 1) * @sources[source].weight <= @turns(source) * @sources[other].weight {
+      @forfeited[other] += 1
+    }
+  }
+
+  @items.push(@lists[source].remove(0))
+  @history.push(source)
+  none
+}
+
+fn Model.fill(edit self, limit: Size) -> Ending {
+  for _ in 0..limit {
+    if @step() is some(ending) { return ending }
+  }
+
+  :full
+}
+
+test "batches with refills agree with the model" (
+  all_drawn: List<Drawn>,
+  owners: List<Some>,
+  limits: List<Some>,
+) {
+  drawn = all_drawn.first_items(5)
+  sources = sources_of(drawn, owners)
+  plan = Plan.new(sources)
+  var lists = lists_of(drawn.map(it => it.size)), cursor = plan.start()
+  var model = Model { sources, lists, forfeited: List.filled(drawn.size, 0) }
+
+  for page, limit in limits {
+    batch = plan.blend(lists, limit, from: cursor)
+    expect batch.ending == model.fill(limit)
+    expect batch.items == model.items[cursor.position..]
+    expect batch.sources == model.history[cursor.position..]
+    expect batch.leftovers == model.lists
+
+    // Every other page, so that a source has time to run dry.
+    if page % 2 == 1 {
+      for source, it in drawn {
+        model.lists[source].append(List.filled_by(it.refill, i => "{source}/{page}/{i}"))
+      }
+    }
+
+    lists = model.lists
+    cursor = batch.next
+  }
+}
+
+test "any batches give the same list as blending once" (
+  all_drawn: List<Drawn>,
+  owners: List<Some>,
+  limits: List<Few>,
+) {
+  drawn = all_drawn.first_items(5)
+  plan = Plan.new(sources_of(drawn, owners))
+  var lists = lists_of(drawn.map(it => it.size)), cursor = plan.start(), items = List<Text>()
+  once = plan.blend(lists)
+
+  for limit in limits {
+    batch = plan.blend(lists, limit, from: cursor)
+    items += batch.items
+    lists = batch.leftovers
+    cursor = batch.next
+  }
+
+  rest = plan.blend(lists, from: cursor)
+  expect items + rest.items == once.items
+  expect rest.leftovers == once.leftovers and rest.next == once.next and rest.ending == once.ending
+}
