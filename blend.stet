@@ -3,6 +3,8 @@
 
 pub module
 
+import json { Json }
+
 part parts/plan, parts/cursor, parts/schedule
 
 // A source is named by its index in the plan, which is also the index of its list.

@@ -2,6 +2,10 @@
 
 part of blend
 
+// No real blend gets this far, which would take ten years at 100 million items a second. A cursor
+// that says otherwise is refused, so that counting on from it can't overflow.
+const farthest_start = 1 << 55
+
 // Where a blend has got to. It holds no items, and its size depends only on the number of sources.
 pub type Cursor {
   pub readonly position: Size,  // How many items all the earlier batches had.
@@ -9,6 +13,7 @@ pub type Cursor {
 }
 
 pub Cursor is Equal
+pub Cursor is Json
 
 // One source's part of a cursor.
 data Progress {
@@ -16,19 +21,21 @@ data Progress {
   weight: Size,
   min_gap: Size,
 
-  turns: i128 = 0,  // Its items so far, and the turns that it forfeited while it was skipped.
+  turns: i128,  // Its items so far, and the turns that it forfeited while it was skipped.
   last_position: Size? = none,  // Where its latest item is.
 }
 
 // Returns the cursor of a blend that has no items yet.
 pub fn Plan.start(self) -> Cursor {
-  progress = @sources.map(source => Progress { weight: source.weight, min_gap: source.min_gap })
+  progress =
+    @sources.map(source => Progress { weight: source.weight, min_gap: source.min_gap, turns: 0 })
   Cursor { position: 0, progress }
 }
 
-// Whether a blend by this plan can go on from the cursor.
+// Whether a blend by this plan can go on from the cursor, which may have been read from outside.
 fn Plan.accepts(self, cursor: Cursor) -> Bool {
-  cursor.progress.size == @sources.size
+  cursor.position <= farthest_start
+    and cursor.progress.size == @sources.size
     and every i, source in @sources { source.accepts(cursor.progress[i], cursor.position) }
 }
 
@@ -37,5 +44,12 @@ fn Plan.accepts(self, cursor: Cursor) -> Bool {
 fn Source.accepts(self, progress: Progress, position: Size) -> Bool {
   progress.weight == @weight
     and progress.min_gap == @min_gap
+    and progress.is_possible(position)
     and @is_spaced(progress.last_position, @next_reserved(position))
+}
+
+// No source has more than a cycle's worth of turns for each position, or an item in the future.
+fn Progress.is_possible(self, position: Size) -> Bool {
+  0 <= @turns <= i128(max(@weight, 1)) * position
+    and (@last_position is not some(last) or last < position)
 }
