@@ -1,2 +1,60 @@
 # blend
-Interleaves several lists in whole-number proportions.
+Interleaves several lists in whole-number proportions, with reserved positions, spacing limits and a
+policy for lists that run out. Each position goes to the permitted source that is furthest behind
+its share.
+
+Add it to your project with `stet add PATH/TO/blend feeds/blend`.
+
+```stet
+import feeds/blend { Plan, Source }
+
+fn main() {
+  plan = Plan.new([
+    Source { weight: 5, when_empty: :stop },  // Five posts
+    Source { weight: 2, when_empty: :skip },  // for every two suggestions,
+    Source { weight: 2, when_empty: :skip, min_gap: 5 },  // promotions well apart,
+    Source { weight: 0, when_empty: :skip, reserved: [2] },  // and a notice in the third position.
+  ])
+
+  posts: List<Text> = ["p1", "p2", "p3", "p4", "p5", "p6", "p7"]
+  first = plan.blend([posts, ["s1", "s2"], ["ad1", "ad2", "ad3"], ["notice"]], limit: 6)
+  Console.print(first.items.join(" "))  // p1 s1 notice p2 ad1 p3
+  Console.print("{first.sources}")  // [0, 1, 3, 0, 2, 0]
+
+  second = plan.blend(first.leftovers, limit: 6, from: first.next)
+  Console.print(second.items.join(" "))  // p4 s2 p5 p6 ad2 p7
+}
+```
+demo/main.stet pages through a whole feed. The items can be of any one type, so use a variant to
+mix several kinds.
+
+## Sources
+| Field | Meaning |
+|-|-|
+| `weight` | Its items in each cycle. With 0, it only fills reserved positions. The weights may add up to 1,000,000,000. |
+| `when_empty` | `:stop` ends the batch when the empty source's turn comes, so that you can refill it and go on as if nothing had happened. `:skip` gives its turns and reserved positions to the others, and it doesn't get them back if it's refilled. |
+| `reserved` | Positions that go to this source, counted from 0 at the start of the first batch. No item is held back for them, so give a source weight 0 if its items belong nowhere else. |
+| `min_gap` | The fewest other items between any two of its own. This outranks its weight. |
+
+`Plan.new` fails if two sources reserve one position, or a source's reserved positions are closer
+than its gap. When two sources are equally far behind, the earlier one goes first.
+
+## Batches
+`plan.blend(lists, limit: n, from: cursor)` takes one list for each source. Both `limit` and `from`
+are optional.
+
+| Field | Meaning |
+|-|-|
+| `items` | The blended list. |
+| `sources` | The index of each item's source. |
+| `leftovers` | What wasn't used of each list. You can append to these before the next batch. |
+| `next` | The cursor from which the next batch continues. It holds no items, and `json.encode` can save it. |
+| `ending` | `:full` at the limit, `:ran_out(source)` at the turn of an empty `:stop` source, or `:none_permitted` if every source is skipped, too close to its other items or of weight 0. |
+
+It fails if the number of lists is wrong, or the cursor doesn't suit the plan: it's from other
+weights or gaps, or a newly reserved position is too close to its source's latest item. A cursor
+isn't signed, so a client that's given one could edit it to shift its own feed.
+
+A batch takes time in proportion to its size times the number of sources, plus the size of the
+lists. Two million items from four sources take about 0.2 s. For small pages, pass in a few pages'
+worth of each list and not millions of items.

@@ -1,0 +1,37 @@
+// Blends millions of items in a built program. A slip that made the work quadratic in the items or
+// in the reserved positions would keep this from ending.
+
+import blend { Plan, Source }
+
+const count = 2_000_000
+
+fn main() -> u8 {
+  plan = Plan.new([
+    Source { weight: 5, when_empty: :stop },
+    Source { weight: 2, when_empty: :skip },
+    Source { weight: 2, when_empty: :skip, min_gap: 5 },
+    Source { weight: 0, when_empty: :skip, reserved: List.filled_by(count / 10, i => 10 * i + 2) },
+  ])
+
+  lists = List.filled(4, List.filled_by(count, i => i))
+  started = Clock.monotonic()
+  batch = plan.blend(lists, limit: count)
+  Log.line("blended {batch.items.size} items in {Clock.monotonic() - started}")
+
+  var counts = [0; 4]
+  for position, source in batch.sources {
+    if batch.items[position] != counts[source] or (source == 3) != (position % 10 == 2) {
+      Log.line("the wrong item is at position {position}")
+      return 1
+    }
+
+    counts[source] += 1
+  }
+
+  if batch.items.size != count or (2 * counts[0] - 5 * counts[1]).abs() > 10 {
+    Log.line("the counts are wrong: {counts}")
+    return 1
+  }
+
+  0
+}
