@@ -44,6 +44,10 @@ pub fn Plan.blend<T: Owned>(
   limit: Size? = none,
   from: Cursor? = none,
 ) -> Batch<T> fails BlendError {
+  claim if succeeds {
+    is_dealt(old lists, result.sources, result.items, result.leftovers)
+  }
+
   if lists.size != @sources.size { fail :wrong_list_count(lists.size, @sources.size) }
   cursor = from else @start()
   if not @accepts(cursor) { fail :wrong_cursor }
@@ -56,16 +60,57 @@ pub fn Plan.blend<T: Owned>(
 
 // Moves an item from the front of a list to the result, for each entry of `sources`.
 fn deal<T: Owned>(edit lists: List<List<T>>, sources: [Size]) -> List<T> {
+  proved require every source in sources { source < lists.size }
+  proved require every source, list in lists { sources.count_of(source) <= list.size }
+  claim is_dealt(old lists, sources, result, lists)
+
   // While the lists are reversed, taking a first item doesn't shift the others.
-  for edit list in lists { list.reverse() }
+  reverse_each(edit lists)
 
   var items = List<T>()
-  for source in sources {
-    items.push(
-      lists[source].pop() else panic("a source was scheduled more often than it has items")
-    )
+  for at, source in sources {
+    invariant lists.size == (old lists).size and items.size == at
+    invariant every s, list in old lists {
+      sources[..at].count_of(s) <= list.size
+        and identical(lists[s], list[sources[..at].count_of(s)..].reversed())
+    }
+
+    invariant every i in 0..at {
+      sources[..i].count_of(sources[i]) < (old lists)[sources[i]].size
+        and identical(items[i], (old lists)[sources[i]][sources[..i].count_of(sources[i])])
+    }
+
+    prove sources[..at].count_of(source) < sources.count_of(source)
+    items.push(lists[source].pop() else never)
   }
 
-  for edit list in lists { list.reverse() }
+  reverse_each(edit lists)
   items
+}
+
+fn reverse_each<T: Owned>(edit lists: List<List<T>>) {
+  claim lists.size == (old lists).size
+  claim every i, list in old lists { identical(lists[i], list.reversed()) }
+
+  for edit list in lists { list.reverse() }
+}
+
+// The nth item that's marked with a source is the nth entry of that source's list, and the entries
+// after those are its leftovers. So none is moved out of order, repeated or lost.
+pub spec fn is_dealt<T: Exact>(
+  lists: [List<T>],
+  sources: [Size],
+  items: [T],
+  leftovers: [List<T>],
+) -> Bool {
+  items.size == sources.size
+    and leftovers.size == lists.size
+    and (every i, source in sources {
+      nth = sources[..i].count_of(source)
+      source < lists.size and nth < lists[source].size and identical(items[i], lists[source][nth])
+    })
+    and every source, list in lists {
+      used = sources.count_of(source)
+      used <= list.size and identical(leftovers[source], list[used..])
+    }
 }

@@ -23,8 +23,17 @@ fn Schedule.cursor(self) -> Cursor {
 
 // Fills positions until it can't or has filled `limit`, and returns the source of each.
 fn Schedule.run(edit self, limit: Size?) -> (List<Size>, Ending) {
+  claim every source in result.0 { source < (old @lanes).size }
+  claim every source, lane in old @lanes { result.0.count_of(source) <= lane.remaining }
+
   var sources = List<Size>()
   while sources.size != limit {
+    invariant @lanes.size == (old @lanes).size
+    invariant every source in sources { source < @lanes.size }
+    invariant every source, lane in old @lanes {
+      @lanes[source].remaining == lane.remaining - sources.count_of(source)
+    }
+
     owner = @reserved_for()
     due = owner else @furthest_behind() else return (sources, :none_permitted)
     if @lanes[due].remaining == 0 { return (sources, :ran_out(due)) }
