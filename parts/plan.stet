@@ -26,8 +26,10 @@ pub data Source {
   min_gap: Size = 0,
 }
 
-// Each source's reserved positions are in rising order.
 pub type Plan { sources: List<Source> }
+  claim @sources.sum(source => source.weight) <= max_total_weight
+  claim every source in @sources { source.is_valid() }
+  claim have_no_clash(@sources)
 
 pub type PlanError =
   | weights_too_large
@@ -46,33 +48,114 @@ PlanError is Shown {
   }
 }
 
-pub fn Plan.new(take sources: List<Source>) -> Plan fails PlanError {
+pub fn Plan.new(sources: [Source]) -> Plan fails PlanError {
+  claim succeeds
+    == (sources.sum(source => source.weight) <= max_total_weight
+      and (every source in sources { source.keeps_its_gap() })
+      and have_no_clash(sources))
+
+  // The plan has the rules that were asked for.
+  claim if succeeds {
+    result.sources.size == sources.size
+      and every i, source in sources { result.sources[i].means_the_same_as(source) }
+  }
+
   if sources.sum(source => i128(source.weight)) > max_total_weight { fail :weights_too_large }
 
-  var owners = Map<Size, Size>()
-  for index, edit source in sources {
-    source.reserved.sort()
-    source.reserved.dedup()
+  plan_sources = sources.map(source => source.tidied())
+  check_gaps(plan_sources)
+  check_no_clash(plan_sources)
+  Plan { sources: plan_sources }
+}
+
+// Sorts the reserved positions, and drops any repeats.
+fn Source.tidied(self) -> Source {
+  claim result.means_the_same_as(self)
+  claim result.is_valid() == @keeps_its_gap()
+
+  var reserved = @reserved.sorted()
+  reserved.dedup()
+  Source { ..self, reserved }
+}
+
+fn check_gaps(sources: [Source]) fails PlanError {
+  claim succeeds == every source in sources { source.is_valid() }
+
+  for index, source in sources {
     for i in 1..source.reserved.size {
+      invariant every b in 0..i {
+        every a in 0..b { source.reserved[b] - source.reserved[a] > source.min_gap }
+      }
+
       (earlier, later) = (source.reserved[i - 1], source.reserved[i])
       if not source.is_spaced(earlier, later) { fail :reserved_too_close(index, earlier, later) }
+    }
+  }
+}
+
+fn check_no_clash(sources: [Source]) fails PlanError {
+  claim succeeds == have_no_clash(sources)
+
+  var owners = Map<Size, Size>()
+  for index, source in sources {
+    invariant every i in 0..index {
+      every position in sources[i].reserved { owners.get(position) == i }
+    }
+
+    invariant every position, owner in owners {
+      owner < index and sources[owner].reserved.has(position)
     }
 
     for position in source.reserved {
       if owners.get(position) is some(owner) { fail :reserved_twice(position, owner, index) }
-      owners[position] = index
     }
-  }
 
-  Plan { sources }
+    for position in source.reserved { owners[position] = index }
+  }
 }
 
 // Returns the first of this source's reserved positions that isn't before `position`.
 fn Source.next_reserved(self, position: Size) -> Size? {
+  claim if result is some(next) { next >= position and @reserved.has(next) }
+  claim if @is_valid() {
+    every reserved in @reserved {
+      reserved < position or (result is some(next) and next <= reserved)
+    }
+  }
+
   @reserved.get(@reserved.partition_point(reserved => reserved < position))
 }
 
 // Whether this source may have items at both positions. One that's none rules nothing out.
 fn Source.is_spaced(self, earlier: Size?, later: Size?) -> Bool {
   (later else return true) - (earlier else return true) > @min_gap
+}
+
+// Its reserved positions are in rising order, and keep its own gap.
+spec fn Source.is_valid(self) -> Bool {
+  every j in 0..@reserved.size {
+    every i in 0..j { @reserved[j] - @reserved[i] > @min_gap }
+  }
+}
+
+spec fn Source.keeps_its_gap(self) -> Bool {
+  every a in @reserved {
+    every b in @reserved { b <= a or b - a > @min_gap }
+  }
+}
+
+spec fn have_no_clash(sources: [Source]) -> Bool {
+  every j in 0..sources.size {
+    every i in 0..j {
+      every position in sources[i].reserved { not sources[j].reserved.has(position) }
+    }
+  }
+}
+
+spec fn Source.means_the_same_as(self, other: Source) -> Bool {
+  @weight == other.weight
+    and @when_empty == other.when_empty
+    and @min_gap == other.min_gap
+    and (every position in @reserved { other.reserved.has(position) })
+    and every position in other.reserved { @reserved.has(position) }
 }
