@@ -3,6 +3,8 @@
 
 pub module
 
+must not panic
+
 import json { Json }
 
 part parts/plan, parts/cursor, parts/schedule
@@ -44,6 +46,7 @@ pub fn Plan.blend<T: Owned>(
   limit: Size? = none,
   from: Cursor? = none,
 ) -> Batch<T> fails BlendError {
+  claim terminates
   claim if succeeds {
     is_dealt(old lists, result.sources, result.items, result.leftovers)
   }

@@ -7,7 +7,17 @@ type Lane { source: Source, progress: Progress, remaining: Size }
 
 type Schedule { position: Size, lanes: List<Lane> }
 
+// This bounds the arithmetic on turns, and makes the schedule's cursor one that the plan accepts.
+spec fn Schedule.is_valid(self) -> Bool {
+  @lanes.sum(lane => lane.source.weight) <= max_total_weight and every lane in @lanes {
+    lane.source.is_valid() and lane.source.accepts(lane.progress, @position)
+  }
+}
+
 fn Schedule.new(plan: Plan, cursor: Cursor, sizes: [Size]) -> Schedule {
+  proved require plan.accepts(cursor) and sizes.size == plan.sources.size
+  claim result.is_valid()
+
   lanes = List.filled_by(sizes.size, i => Lane {
     source: plan.sources[i],
     progress: cursor.progress[i],
@@ -23,11 +33,15 @@ fn Schedule.cursor(self) -> Cursor {
 
 // Fills positions until it can't or has filled `limit`, and returns the source of each.
 fn Schedule.run(edit self, limit: Size?) -> (List<Size>, Ending) {
+  proved require @is_valid() and @position <= farthest_start
+  claim @is_valid()
   claim every source in result.0 { source < (old @lanes).size }
   claim every source, lane in old @lanes { result.0.count_of(source) <= lane.remaining }
 
   var sources = List<Size>()
   while sources.size != limit {
+    decreases @lanes.sum(lane => lane.remaining)
+    invariant @is_valid() and @position == old @position + sources.size
     invariant @lanes.size == (old @lanes).size
     invariant every source in sources { source < @lanes.size }
     invariant every source, lane in old @lanes {
@@ -67,8 +81,16 @@ fn Lane.is_permitted(self, position: Size) -> Bool {
 // decided, in proportion to their weights. Returns the one whose own turns fall furthest short of
 // its share. A tie goes to the earliest in the plan.
 fn Schedule.furthest_behind(self) -> Size? {
+  proved require @is_valid()
+  claim if result is some(index) {
+    index < @lanes.size and @lanes[index].is_permitted(@position)
+  }
+
   var all_weight: i128 = 0, all_turns: i128 = 1
-  for lane in @lanes {
+  for at, lane in @lanes {
+    invariant 0 <= all_weight <= @lanes[..at].sum(it => it.source.weight) <= max_total_weight
+    invariant 1 <= all_turns <= all_weight * @position + 1
+
     if lane.is_permitted(@position) {
       all_weight += lane.source.weight
       all_turns += lane.progress.turns
@@ -78,6 +100,9 @@ fn Schedule.furthest_behind(self) -> Size? {
   var furthest: Size? = none, largest: i128 = 0
   for index, lane in @lanes {
     if not lane.is_permitted(@position) { continue }
+
+    proof is_bounded(self, index)
+    prove all_weight * @position <= max_total_weight << 56
 
     // This is share - turns, multiplied by all_weight to keep it whole.
     shortfall = all_turns * lane.source.weight - lane.progress.turns * all_weight
@@ -93,7 +118,12 @@ fn Schedule.furthest_behind(self) -> Size? {
 // Keeps each skipped source level with the one that's about to take a turn. Otherwise it would fall
 // ever further behind, and flood the blend as soon as it was refilled.
 fn Schedule.forfeit_skipped_turns(edit self, due: Size) {
+  proved require @is_valid() and due < @lanes.size and @lanes[due].source.weight > 0
+  claim @is_valid()
+
   pace = @lanes[due].progress
+  proof is_bounded(self, due)
+  prove every i in 0..@lanes.size { @lanes[i].source.weight <= max_total_weight }
   for edit lane in @lanes {
     if lane.is_skipped() {
       lane.progress.turns = max(lane.progress.turns, pace.turns * lane.source.weight / pace.weight)
@@ -103,9 +133,19 @@ fn Schedule.forfeit_skipped_turns(edit self, due: Size) {
 
 // Gives the next position to a source that has an item.
 fn Schedule.advance(edit self, chosen: Size) {
+  proved require @is_valid() and @position < 1 << 56
+  proved require chosen < @lanes.size and @lanes[chosen].remaining > 0
+
+  proof is_bounded(self, chosen)
   edit lane = @lanes[chosen]
   lane.remaining -= 1
   lane.progress.turns += 1
   lane.progress.last_position = @position
   @position += 1
+}
+
+proof fn is_bounded(schedule: Schedule, index: Int) {
+  require schedule.is_valid() and 0 <= index < schedule.lanes.size
+  claim schedule.lanes[index].source.weight <= max_total_weight
+  claim 0 <= schedule.lanes[index].progress.turns <= max_total_weight << 56
 }
