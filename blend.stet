@@ -7,7 +7,7 @@ must not panic
 
 import json { Json }
 
-part parts/plan, parts/cursor, parts/schedule
+part parts/plan, parts/cursor, parts/schedule, parts/rules, proofs/schedule
 
 // A source is named by its index in the plan, which is also the index of its list.
 pub data Batch<T: Owned> {
@@ -51,14 +51,25 @@ pub fn Plan.blend<T: Owned>(
     is_dealt(old lists, result.sources, result.items, result.leftovers)
   }
 
+  claim if succeeds {
+    first = @state(from else @start(), old lists)
+    last = first.after(result.sources.size)
+    first.picks(result.sources)
+      and last.ends_with(result.ending, result.sources.size, limit)
+      and last == @state(result.next, result.leftovers)
+  }
+
   if lists.size != @sources.size { fail :wrong_list_count(lists.size, @sources.size) }
   cursor = from else @start()
   if not @accepts(cursor) { fail :wrong_cursor }
 
   var schedule = Schedule.new(self, cursor, lists.map(list => list.size))
+  prove schedule.state() == @state(cursor, lists)
   (sources, ending) = schedule.run(limit)
   items = deal(edit lists, sources)
-  Batch { items, sources, leftovers: lists, next: schedule.cursor(), ending }
+  next = schedule.cursor()
+  prove schedule.state() == @state(next, lists)
+  Batch { items, sources, leftovers: lists, next, ending }
 }
 
 // Moves an item from the front of a list to the result, for each entry of `sources`.

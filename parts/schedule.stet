@@ -7,13 +7,6 @@ type Lane { source: Source, progress: Progress, remaining: Size }
 
 type Schedule { position: Size, lanes: List<Lane> }
 
-// This bounds the arithmetic on turns, and makes the schedule's cursor one that the plan accepts.
-spec fn Schedule.is_valid(self) -> Bool {
-  @lanes.sum(lane => lane.source.weight) <= max_total_weight and every lane in @lanes {
-    lane.source.is_valid() and lane.source.accepts(lane.progress, @position)
-  }
-}
-
 fn Schedule.new(plan: Plan, cursor: Cursor, sizes: [Size]) -> Schedule {
   proved require plan.accepts(cursor) and sizes.size == plan.sources.size
   claim result.is_valid()
@@ -34,25 +27,23 @@ fn Schedule.cursor(self) -> Cursor {
 // Fills positions until it can't or has filled `limit`, and returns the source of each.
 fn Schedule.run(edit self, limit: Size?) -> (List<Size>, Ending) {
   proved require @is_valid() and @position <= farthest_start
-  claim @is_valid()
-  claim every source in result.0 { source < (old @lanes).size }
-  claim every source, lane in old @lanes { result.0.count_of(source) <= lane.remaining }
+  claim @follows_from(old self, result.0)
+  claim @state().ends_with(result.1, result.0.size, limit)
 
   var sources = List<Size>()
   while sources.size != limit {
     decreases @lanes.sum(lane => lane.remaining)
-    invariant @is_valid() and @position == old @position + sources.size
-    invariant @lanes.size == (old @lanes).size
-    invariant every source in sources { source < @lanes.size }
-    invariant every source, lane in old @lanes {
-      @lanes[source].remaining == lane.remaining - sources.count_of(source)
-    }
+    invariant @follows_from(old self, sources)
+    invariant limit is not some(most) or sources.size <= most
 
+    spec before = @state()
     owner = @reserved_for()
     due = owner else @furthest_behind() else return (sources, :none_permitted)
+    prove before.due() == due
     if @lanes[due].remaining == 0 { return (sources, :ran_out(due)) }
     if owner is none { @forfeit_skipped_turns(due) }
     @advance(due)
+    prove @state() == before.next()
     sources.push(due)
   }
 
@@ -63,6 +54,9 @@ fn Lane.is_skipped(self) -> Bool { @remaining == 0 and @source.when_empty == :sk
 
 // Returns the source that the next position is reserved for, unless that source is skipped.
 fn Schedule.reserved_for(self) -> Size? {
+  proved require @is_valid()
+  claim result == @state().owner()
+
   @lanes.find_where(
     lane => lane.source.next_reserved(@position) == @position and not lane.is_skipped()
   )
@@ -71,6 +65,8 @@ fn Schedule.reserved_for(self) -> Size? {
 // Whether this source may compete for a position that isn't reserved. An empty one that isn't
 // skipped still competes, so that the batch stops at its turn.
 fn Lane.is_permitted(self, position: Size) -> Bool {
+  claim if @source.is_valid() { result == @standing().is_permitted(position) }
+
   @source.weight > 0
     and not @is_skipped()
     and @source.is_spaced(@progress.last_position, position)
@@ -82,14 +78,14 @@ fn Lane.is_permitted(self, position: Size) -> Bool {
 // its share. A tie goes to the earliest in the plan.
 fn Schedule.furthest_behind(self) -> Size? {
   proved require @is_valid()
-  claim if result is some(index) {
-    index < @lanes.size and @lanes[index].is_permitted(@position)
-  }
+  claim result == @state().furthest_behind()
 
   var all_weight: i128 = 0, all_turns: i128 = 1
   for at, lane in @lanes {
     invariant 0 <= all_weight <= @lanes[..at].sum(it => it.source.weight) <= max_total_weight
     invariant 1 <= all_turns <= all_weight * @position + 1
+    invariant all_weight == @state().standings[..at].sum(it => it.weight_at(@position))
+    invariant all_turns == @state().standings[..at].sum(it => it.turns_at(@position)) + 1
 
     if lane.is_permitted(@position) {
       all_weight += lane.source.weight
@@ -99,6 +95,8 @@ fn Schedule.furthest_behind(self) -> Size? {
 
   var furthest: Size? = none, largest: i128 = 0
   for index, lane in @lanes {
+    invariant @state().leads_among_first(index, furthest, largest)
+
     if not lane.is_permitted(@position) { continue }
 
     proof is_bounded(self, index)
@@ -120,6 +118,8 @@ fn Schedule.furthest_behind(self) -> Size? {
 fn Schedule.forfeit_skipped_turns(edit self, due: Size) {
   proved require @is_valid() and due < @lanes.size and @lanes[due].source.weight > 0
   claim @is_valid()
+  claim @state().standings
+    == (old self).state().standings.map(it => it.level_with((old @lanes)[due].standing()))
 
   pace = @lanes[due].progress
   proof is_bounded(self, due)
@@ -142,10 +142,4 @@ fn Schedule.advance(edit self, chosen: Size) {
   lane.progress.turns += 1
   lane.progress.last_position = @position
   @position += 1
-}
-
-proof fn is_bounded(schedule: Schedule, index: Int) {
-  require schedule.is_valid() and 0 <= index < schedule.lanes.size
-  claim schedule.lanes[index].source.weight <= max_total_weight
-  claim 0 <= schedule.lanes[index].progress.turns <= max_total_weight << 56
 }

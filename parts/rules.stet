@@ -1,0 +1,123 @@
+// The rule for each position, in the terms that the claims use. None of this is compiled, and it
+// calls none of the code that it judges.
+
+part of blend
+
+// One source, between two positions.
+pub spec data Standing { source: Source, turns: Int, last_position: Int?, remaining: Int }
+
+// A blend that's about to fill `position`.
+pub spec data State { position: Int, standings: List<Standing> }
+
+// Where a blend of these lists stands when it starts from the cursor.
+pub spec fn Plan.state<T: Exact>(self, cursor: Cursor, lists: [List<T>]) -> State {
+  standings = range_list(0, min(@sources.size, min(cursor.progress.size, lists.size)))
+    .map(i => Standing {
+      source: @sources[i],
+      turns: cursor.progress[i].turns,
+      last_position: cursor.progress[i].last_position,
+      remaining: lists[i].size,
+    })
+
+  State { position: cursor.position, standings }
+}
+
+spec fn Standing.is_skipped(self) -> Bool { @remaining == 0 and @source.when_empty == :skip }
+
+spec fn Standing.owns(self, position: Int) -> Bool {
+  not @is_skipped() and any reserved in @source.reserved { reserved == position }
+}
+
+spec fn Standing.is_permitted(self, position: Int) -> Bool {
+  @source.weight > 0
+    and not @is_skipped()
+    and (@last_position is not some(last) or position - last > @source.min_gap)
+    and every reserved in @source.reserved {
+      reserved < position or reserved - position > @source.min_gap
+    }
+}
+
+spec fn Standing.weight_at(self, position: Int) -> Int {
+  if @is_permitted(position) { @source.weight } else { 0 }
+}
+
+spec fn Standing.turns_at(self, position: Int) -> Int {
+  if @is_permitted(position) { @turns } else { 0 }
+}
+
+spec fn State.permitted_weight(self) -> Int { @standings.sum(it => it.weight_at(@position)) }
+
+spec fn State.permitted_turns(self) -> Int { @standings.sum(it => it.turns_at(@position)) }
+
+// How far a source would be behind its share if it missed this position, times permitted_weight.
+spec fn State.shortfall(self, standing: Standing) -> Int {
+  (@permitted_turns() + 1) * standing.source.weight - standing.turns * @permitted_weight()
+}
+
+spec fn State.is_furthest_behind(self, standing: Standing) -> Bool {
+  standing.is_permitted(@position) and every other in @standings {
+    not other.is_permitted(@position) or @shortfall(other) <= @shortfall(standing)
+  }
+}
+
+spec fn State.furthest_behind(self) -> Int? { @standings.find_where(it => @is_furthest_behind(it)) }
+
+spec fn State.owner(self) -> Int? { @standings.find_where(it => it.owns(@position)) }
+
+// Whose turn it is: the position's owner, or else the first of the sources that are furthest
+// behind.
+pub spec fn State.due(self) -> Int? {
+  claim if result is some(due) { 0 <= due < @standings.size }
+
+  @owner() else @furthest_behind()
+}
+
+// Why the blend can't go on from here, if it can't.
+pub spec fn State.is_stopped(self) -> Bool {
+  @due() is not some(due) or @standings[due].remaining <= 0
+}
+
+spec fn Standing.having_taken(self, position: Int) -> Standing {
+  Standing { ..self, turns: @turns + 1, last_position: position, remaining: @remaining - 1 }
+}
+
+spec fn Standing.level_with(self, pace: Standing) -> Standing {
+  if not @is_skipped() or pace.source.weight == 0 { return self }
+  Standing { ..self, turns: max(@turns, pace.turns * @source.weight / pace.source.weight) }
+}
+
+// The state once this position has been filled, or the same state if it can't be.
+spec fn State.next(self) -> State {
+  claim result.standings.size == @standings.size
+
+  due = @due() else return self
+  chosen = @standings[due]
+  if chosen.remaining <= 0 { return self }
+
+  others = if @owner() is none { @standings.map(it => it.level_with(chosen)) } else { @standings }
+  State {
+    position: @position + 1,
+    standings: others.with_item_at(due, chosen.having_taken(@position)),
+  }
+}
+
+pub spec fn State.after(self, positions: Int) -> State {
+  claim result.standings.size == @standings.size
+
+  if positions <= 0 { self } else { @after(positions - 1).next() }
+}
+
+// Whether these are the sources that the rule picks, one position after another.
+pub spec fn State.picks(self, sources: [Size]) -> Bool {
+  every i, source in sources { @after(i).due() == source and not @after(i).is_stopped() }
+}
+
+// Whether a batch of `size` items that has come to this state is right to end as it does.
+pub spec fn State.ends_with(self, ending: Ending, size: Int, limit: Size?) -> Bool {
+  (limit is not some(most) or size <= most) and match ending {
+    :full => limit is some(most) and size == most
+    :ran_out(source) =>
+      (limit is not some(most) or size < most) and @due() == source and @is_stopped()
+    :none_permitted => (limit is not some(most) or size < most) and @due() is none
+  }
+}
