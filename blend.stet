@@ -7,7 +7,8 @@ must not panic
 
 import json { Json }
 
-part parts/plan, parts/cursor, parts/schedule, parts/rules, proofs/schedule
+part parts/plan, parts/cursor, parts/schedule, parts/rules, parts/laws
+part proofs/schedule, proofs/placement
 
 // A source is named by its index in the plan, which is also the index of its list.
 pub data Batch<T: Owned> {
@@ -47,6 +48,13 @@ pub fn Plan.blend<T: Owned>(
   from: Cursor? = none,
 ) -> Batch<T> fails BlendError {
   claim terminates
+  claim succeeds == ((old lists).size == @sources.size and @accepts(from else @start()))
+
+  // A cursor that it returns can be passed back in.
+  claim if succeeds {
+    @accepts(result.next) or result.next.position > farthest_start
+  }
+
   claim if succeeds {
     is_dealt(old lists, result.sources, result.items, result.leftovers)
   }

@@ -1,0 +1,72 @@
+// What a caller can count on, each stated for real calls of `blend`.
+
+part of blend
+
+// Together with `blend`'s own claims, this says that a plan only refuses a stranger's cursor.
+pub proof fn the_start_is_accepted(plan: Plan) { claim plan.accepts(plan.start()) }
+
+// A reserved position goes to its source, unless that has run out and is to be skipped.
+pub proof fn reserved_positions_are_kept(
+  plan: Plan,
+  lists: List<List<Int>>,
+  limit: Size?,
+  from: Cursor,
+  source: Size,
+  at: Size,
+) {
+  require source < plan.sources.size
+  require any position in plan.sources[source].reserved { position == from.position + at }
+
+  claim if plan.blend(lists, limit, from) returns batch and at < batch.sources.size {
+    batch.sources[at] == source
+      or (plan.sources[source].when_empty == :skip
+        and batch.sources[..at].count_of(source) == lists[source].size)
+  }
+
+  if plan.blend(lists, limit, from) returns batch and at < batch.sources.size {
+    first = plan.state(from, lists)
+    standing_after(first, batch.sources, at)
+    owner_is_due(plan, first.after(at), source)
+    prove first.after(at).due() == batch.sources[at]
+    prove first.after(at).standings[source].remaining
+      == lists[source].size - batch.sources[..at].count_of(source)
+  }
+}
+
+// If the blend so far keeps the gaps, then so does the blend with one more batch, from any lists.
+pub proof fn gaps_are_kept(
+  plan: Plan,
+  so_far: [Size],
+  from: Cursor,
+  lists: List<List<Int>>,
+  limit: Size?,
+) {
+  require plan.keeps_gaps(so_far) and from.is_at_end_of(so_far)
+
+  claim if plan.blend(lists, limit, from) returns batch {
+    plan.keeps_gaps(so_far + batch.sources) and batch.next.is_at_end_of(so_far + batch.sources)
+  }
+
+  if plan.blend(lists, limit, from) returns batch {
+    gaps_after(plan, plan.state(from, lists), so_far, batch.sources, batch.sources.size)
+  }
+}
+
+// That holds at the start, so it holds after any number of batches.
+pub proof fn gaps_are_kept_at_the_start(plan: Plan) {
+  claim plan.keeps_gaps([]) and plan.start().is_at_end_of([])
+}
+
+pub spec fn Plan.keeps_gaps(self, sources: [Size]) -> Bool {
+  every later, source in sources {
+    source < @sources.size and every earlier in 0..later {
+      sources[earlier] != source or later - earlier > @sources[source].min_gap
+    }
+  }
+}
+
+pub spec fn Cursor.is_at_end_of(self, sources: [Size]) -> Bool {
+  @position == sources.size and every at, source in sources {
+    source < @progress.size and @progress[source].last_position is some(last) and last >= at
+  }
+}

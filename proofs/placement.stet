@@ -1,0 +1,62 @@
+// Lemmas for the laws about reserved positions and gaps.
+
+part of blend
+
+// What the first `count` picks have done to each source.
+proof fn standing_after(first: State, sources: [Size], count: Int) {
+  require first.picks(sources) and 0 <= count <= sources.size
+  require first.standings.size <= 1 << 56
+  claim first.after(count).position == first.position + count
+  claim every i, standing in first.standings {
+    first.after(count).standings[i].source == standing.source
+      and first.after(count).standings[i].remaining
+        == standing.remaining - sources[..count].count_of(i)
+  }
+
+  if count > 0 { standing_after(first, sources, count - 1) }
+}
+
+proof fn owner_is_due(plan: Plan, state: State, source: Size) {
+  require source < state.standings.size and state.standings.size == plan.sources.size
+  require every i, standing in state.standings { standing.source == plan.sources[i] }
+  claim if state.standings[source].owns(state.position) { state.due() == source }
+}
+
+// No source's latest item is too close to a position that it has reserved.
+spec fn State.leaves_room(self, plan: Plan) -> Bool {
+  @standings.size == plan.sources.size and every i, standing in @standings {
+    standing.source == plan.sources[i] and every reserved in standing.source.reserved {
+      reserved < @position
+        or standing.last_position is not some(last)
+        or reserved - last > standing.source.min_gap
+    }
+  }
+}
+
+spec fn State.is_at_end_of(self, sources: [Size]) -> Bool {
+  @position == sources.size and every at, source in sources {
+    source < @standings.size and @standings[source].last_position is some(last) and last >= at
+  }
+}
+
+proof fn gaps_after_one(plan: Plan, state: State, so_far: [Size], source: Size) {
+  require state.leaves_room(plan) and state.is_at_end_of(so_far) and plan.keeps_gaps(so_far)
+  require state.due() == source and not state.is_stopped()
+  claim state.next().leaves_room(plan)
+  claim state.next().is_at_end_of(so_far + [source])
+  claim plan.keeps_gaps(so_far + [source])
+}
+
+proof fn gaps_after(plan: Plan, first: State, so_far: [Size], sources: [Size], count: Int) {
+  require first.leaves_room(plan) and first.is_at_end_of(so_far) and plan.keeps_gaps(so_far)
+  require first.picks(sources) and 0 <= count <= sources.size
+  claim first.after(count).leaves_room(plan)
+  claim first.after(count).is_at_end_of(so_far + sources[..count])
+  claim plan.keeps_gaps(so_far + sources[..count])
+
+  if count > 0 {
+    gaps_after(plan, first, so_far, sources, count - 1)
+    gaps_after_one(plan, first.after(count - 1), so_far + sources[..count - 1], sources[count - 1])
+    prove so_far + sources[..count] == so_far + sources[..count - 1] + [sources[count - 1]]
+  }
+}
