@@ -8,7 +8,7 @@ must not panic
 import json { Json }
 
 part parts/plan, parts/cursor, parts/schedule, parts/rules, parts/laws
-part proofs/schedule, proofs/placement
+part proofs/schedule, proofs/placement, proofs/batches
 
 // A source is named by its index in the plan, which is also the index of its list.
 pub data Batch<T: Owned> {
@@ -50,10 +50,7 @@ pub fn Plan.blend<T: Owned>(
   claim terminates
   claim succeeds == ((old lists).size == @sources.size and @accepts(from else @start()))
 
-  // A cursor that it returns can be passed back in.
-  claim if succeeds {
-    @accepts(result.next) or result.next.position > farthest_start
-  }
+  claim if succeeds { @suits(result.next) }
 
   claim if succeeds {
     is_dealt(old lists, result.sources, result.items, result.leftovers)

@@ -34,8 +34,11 @@ pub fn Plan.start(self) -> Cursor {
 
 // Whether a blend by this plan can go on from the cursor, which may have been read from outside.
 fn Plan.accepts(self, cursor: Cursor) -> Bool {
-  cursor.position <= farthest_start
-    and cursor.progress.size == @sources.size
+  cursor.position <= farthest_start and @suits(cursor)
+}
+
+fn Plan.suits(self, cursor: Cursor) -> Bool {
+  cursor.progress.size == @sources.size
     and every i, source in @sources { source.accepts(cursor.progress[i], cursor.position) }
 }
 

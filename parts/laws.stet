@@ -5,6 +5,49 @@ part of blend
 // Together with `blend`'s own claims, this says that a plan only refuses a stranger's cursor.
 pub proof fn the_start_is_accepted(plan: Plan) { claim plan.accepts(plan.start()) }
 
+// Two batches are the same as one whose limit is the sum of theirs, or that has no limit if the
+// second has none. They end at the same cursor, so that goes for any number of batches.
+pub proof fn batches_match_blending_once(
+  plan: Plan,
+  lists: List<List<Int>>,
+  from: Cursor?,
+  first_limit: Size,
+  second_limit: Size?,
+  whole_limit: Size?,
+) {
+  require if second_limit is some(limit) {
+    whole_limit is some(whole) and whole == first_limit + limit
+  } else {
+    whole_limit is none
+  }
+
+  claim if plan.blend(lists, first_limit, from) returns first
+      and plan.blend(first.leftovers, second_limit, first.next) returns second
+      and plan.blend(lists, whole_limit, from) returns once {
+    once.items == first.items + second.items
+      and once.sources == first.sources + second.sources
+      and once.leftovers == second.leftovers
+      and once.next == second.next
+      and (once.ending == second.ending or second_limit == 0)
+  }
+
+  if plan.blend(lists, first_limit, from) returns first
+      and plan.blend(first.leftovers, second_limit, first.next) returns second
+      and plan.blend(lists, whole_limit, from) returns once {
+    batches_join(
+      plan.state(from else plan.start(), lists),
+      first,
+      first_limit,
+      second,
+      second_limit,
+      once,
+      whole_limit,
+    )
+    dealing_joins(lists, first, second, once)
+    cursors_match(plan, once, second)
+  }
+}
+
 // A reserved position goes to its source, unless that has run out and is to be skipped.
 pub proof fn reserved_positions_are_kept(
   plan: Plan,

@@ -1,0 +1,132 @@
+// Lemmas for the law that batches give the same list as blending once.
+
+part of blend
+
+proof fn after_adds_up(first: State, a: Int, b: Int) {
+  require a >= 0 and b >= 0
+  claim first.after(a).after(b) == first.after(a + b)
+
+  if b > 0 { after_adds_up(first, a, b - 1) }
+}
+
+proof fn picks_join(first: State, a: [Size], b: [Size]) {
+  require first.picks(a) and first.after(a.size).picks(b)
+  claim first.picks(a + b)
+  claim first.after(a.size).after(b.size) == first.after(a.size + b.size)
+
+  after_adds_up(first, a.size, b.size)
+  prove every i in a.size..a.size + b.size {
+    first.after(i) == first.after(a.size).after(i - a.size)
+  } by {
+    after_adds_up(first, a.size, i - a.size)
+  }
+}
+
+// A state and a limit leave only one list of sources, and one ending.
+proof fn picks_are_unique(
+  first: State,
+  limit: Size?,
+  a: [Size],
+  a_ending: Ending,
+  b: [Size],
+  b_ending: Ending,
+) {
+  require first.picks(a) and first.after(a.size).ends_with(a_ending, a.size, limit)
+  require first.picks(b) and first.after(b.size).ends_with(b_ending, b.size, limit)
+  claim a == b and a_ending == b_ending
+
+  prove if a.size < b.size {
+    first.after(a.size).due() == b[a.size] and not first.after(a.size).is_stopped()
+  }
+
+  prove if b.size < a.size {
+    first.after(b.size).due() == a[b.size] and not first.after(b.size).is_stopped()
+  }
+
+  prove a.size == b.size
+  prove every i in 0..a.size {
+    first.after(i).due() == a[i] and first.after(i).due() == b[i]
+  }
+}
+
+proof fn batches_join(
+  start: State,
+  first: Batch<Int>,
+  first_limit: Size,
+  second: Batch<Int>,
+  second_limit: Size?,
+  once: Batch<Int>,
+  whole_limit: Size?,
+) {
+  spec middle = start.after(first.sources.size)
+  spec end = middle.after(second.sources.size)
+
+  require if second_limit is some(limit) {
+    whole_limit is some(whole) and whole == first_limit + limit
+  } else {
+    whole_limit is none
+  }
+
+  require start.picks(first.sources)
+    and middle.ends_with(first.ending, first.sources.size, first_limit)
+  require middle.picks(second.sources)
+    and end.ends_with(second.ending, second.sources.size, second_limit)
+  require start.picks(once.sources)
+    and start.after(once.sources.size).ends_with(once.ending, once.sources.size, whole_limit)
+
+  claim once.sources == first.sources + second.sources
+  claim start.after(once.sources.size) == end
+  claim once.ending == second.ending or second_limit == 0
+
+  picks_join(start, first.sources, second.sources)
+  prove if first.ending != :full and second.sources.size > 0 {
+    middle.after(0).due() == second.sources[0] and not middle.after(0).is_stopped()
+  }
+
+  ending = if first.ending == :full { second.ending } else { first.ending }
+  picks_are_unique(
+    start,
+    whole_limit,
+    once.sources,
+    once.ending,
+    first.sources + second.sources,
+    ending,
+  )
+}
+
+proof fn cursors_match(plan: Plan, a: Batch<Int>, b: Batch<Int>) {
+  require plan.suits(a.next) and plan.suits(b.next)
+  require a.leftovers.size == plan.sources.size and b.leftovers.size == plan.sources.size
+  require plan.state(a.next, a.leftovers) == plan.state(b.next, b.leftovers)
+  claim a.next == b.next
+
+  prove every i in 0..plan.sources.size { a.next.progress[i] == b.next.progress[i] } by {
+    prove plan.state(a.next, a.leftovers).standings[i]
+      == plan.state(b.next, b.leftovers).standings[i]
+  }
+}
+
+proof fn dealing_joins(
+  lists: [List<Int>],
+  first: Batch<Int>,
+  second: Batch<Int>,
+  once: Batch<Int>,
+) {
+  require is_dealt(lists, first.sources, first.items, first.leftovers)
+  require is_dealt(first.leftovers, second.sources, second.items, second.leftovers)
+  require is_dealt(lists, once.sources, once.items, once.leftovers)
+  require once.sources == first.sources + second.sources
+  claim once.items == first.items + second.items
+  claim once.leftovers == second.leftovers
+
+  size = first.sources.size
+  prove every i in 0..size { once.items[i] == first.items[i] } by {
+    prove once.sources[..i] == first.sources[..i]
+  }
+
+  prove every i in 0..second.sources.size { once.items[size + i] == second.items[i] } by {
+    prove once.sources[..size + i] == first.sources + second.sources[..i]
+  }
+
+  prove every i in 0..lists.size { once.leftovers[i] == second.leftovers[i] }
+}
