@@ -48,6 +48,37 @@ pub proof fn batches_match_blending_once(
   }
 }
 
+// Without placement rules, and with enough items, a blend gets through any number of cycles, and
+// has exactly the weighted counts at the end of each.
+pub proof fn cycles_are_exact(plan: Plan, lists: List<List<Int>>, cycles: Size) {
+  spec size = cycles * plan.sources.sum(source => source.weight)
+
+  require plan.is_plain_for(lists, cycles)
+
+  claim if plan.blend(lists) returns batch {
+    batch.sources.size >= size and every i, source in plan.sources {
+      batch.sources[..size].count_of(i) == cycles * source.weight
+    }
+  }
+
+  if plan.blend(lists) returns batch {
+    first = plan.state(plan.start(), lists)
+    owed_at_the_start(plan, lists, cycles)
+    owed_after(first, cycles, batch.sources, min(size, batch.sources.size))
+    if batch.sources.size < size { one_less_owed(first.after(batch.sources.size), cycles) }
+    prove batch.sources.size >= size
+    prove every it in first.after(size).standings { it.owed(cycles) == 0 }
+  }
+}
+
+pub spec fn Plan.is_plain_for<T: Exact>(self, lists: [List<T>], cycles: Int) -> Bool {
+  lists.size == @sources.size and every i, source in @sources {
+    source.has_no_placement_rule() and lists[i].size >= cycles * source.weight
+  }
+}
+
+spec fn Source.has_no_placement_rule(self) -> Bool { @min_gap == 0 and @reserved.size == 0 }
+
 // A reserved position goes to its source, unless that has run out and is to be skipped.
 pub proof fn reserved_positions_are_kept(
   plan: Plan,

@@ -1,0 +1,152 @@
+// Lemmas for the law that each full cycle holds exactly the weighted counts. The idea is that the
+// source that's furthest behind is always one that's still owed a turn, so none gets too many.
+
+part of blend
+
+// How many more turns this source should have by the end of that many cycles.
+spec fn Standing.owed(self, cycles: Int) -> Int { max(cycles * @source.weight - @turns, 0) }
+
+spec fn State.owed(self, cycles: Int) -> Int { @standings.sum(it => it.owed(cycles)) }
+
+// No source has a placement rule, too few items or too many turns.
+spec fn State.is_on_course(self, cycles: Int) -> Bool {
+  every it in @standings {
+    it.source.has_no_placement_rule()
+      and (it.last_position is not some(last) or last < @position)
+      and it.remaining >= it.owed(cycles)
+      and it.turns >= 0
+      and (it.is_skipped() or it.turns <= cycles * it.source.weight)
+  }
+}
+
+// Shortfalls add up, so if none of the permitted sources is behind, they aren't behind together.
+proof fn nobody_behind(standings: [Standing], position: Int, turns: Int, weight: Int) {
+  require every it in standings {
+    not it.is_permitted(position) or turns * it.source.weight <= it.turns * weight
+  }
+
+  claim turns * standings.sum(it => it.weight_at(position))
+    <= standings.sum(it => it.turns_at(position)) * weight
+
+  if standings.size > 0 {
+    nobody_behind(standings[..standings.size - 1], position, turns, weight)
+  }
+}
+
+// One of the first `count` sources that's furthest behind, or -1 if none of them is permitted.
+spec fn leader_among_first(state: State, count: Int) -> Int {
+  require 0 <= count <= state.standings.size
+  claim -1 <= result < count
+  claim result < 0 or state.standings[result].is_permitted(state.position)
+  claim every i in 0..count {
+    not state.standings[i].is_permitted(state.position)
+      or (result >= 0
+        and state.shortfall(state.standings[i]) <= state.shortfall(state.standings[result]))
+  }
+
+  if count == 0 { return -1 }
+  leader = leader_among_first(state, count - 1)
+  last = state.standings[count - 1]
+  if last.is_permitted(state.position)
+      and (leader < 0 or state.shortfall(last) > state.shortfall(state.standings[leader])) {
+    count - 1
+  } else {
+    leader
+  }
+}
+
+proof fn permitted_are_owed_it_all(state: State, cycles: Int, count: Int) {
+  require state.is_on_course(cycles) and 0 <= count <= state.standings.size
+  claim state.standings[..count].sum(it => it.owed(cycles))
+    == cycles * state.standings[..count].sum(it => it.weight_at(state.position))
+      - state.standings[..count].sum(it => it.turns_at(state.position))
+
+  if count > 0 {
+    permitted_are_owed_it_all(state, cycles, count - 1)
+    last = state.standings[count - 1]
+    prove last.owed(cycles)
+      == cycles * last.weight_at(state.position) - last.turns_at(state.position)
+  }
+}
+
+proof fn due_is_owed(state: State, cycles: Int) {
+  require state.is_on_course(cycles) and state.owed(cycles) > 0
+  claim state.owner() is none
+  claim state.due() is some(due) and state.standings[due].owed(cycles) > 0
+
+  weight = state.permitted_weight()
+  turns = state.permitted_turns() + 1
+  permitted_are_owed_it_all(state, cycles, state.standings.size)
+  prove turns <= cycles * weight
+  prove turns >= 1 and weight >= 0
+  prove weight > 0
+  if every it in state.standings {
+    not it.is_permitted(state.position) or state.shortfall(it) <= 0
+  } {
+    nobody_behind(state.standings, state.position, turns, weight)
+    prove false
+  }
+
+  leader = leader_among_first(state, state.standings.size)
+  prove state.is_furthest_behind(state.standings[leader])
+  if state.furthest_behind() is some(due) {
+    chosen = state.standings[due]
+    prove state.shortfall(chosen) > 0
+    prove chosen.turns * weight < cycles * weight * chosen.source.weight
+    prove chosen.turns < cycles * chosen.source.weight
+  }
+}
+
+proof fn one_less_owed(state: State, cycles: Int) {
+  require state.is_on_course(cycles) and state.owed(cycles) > 0
+  claim not state.is_stopped() and state.next().is_on_course(cycles)
+  claim state.next().owed(cycles) == state.owed(cycles) - 1
+  claim every i, it in state.standings {
+    state.next().standings[i].owed(cycles) == it.owed(cycles) - if state.due() == i { 1 } else { 0 }
+  }
+
+  due_is_owed(state, cycles)
+  if state.due() is some(due) {
+    chosen = state.standings[due]
+    leveled = state.standings.map(it => it.level_with(chosen))
+    prove every it in state.standings { it.level_with(chosen).owed(cycles) == it.owed(cycles) }
+    prove leveled.sum(it => it.owed(cycles)) == state.owed(cycles)
+    prove state.next().standings == leveled.with_item_at(due, chosen.having_taken(state.position))
+  }
+}
+
+proof fn owed_after(first: State, cycles: Int, sources: [Size], count: Int) {
+  require first.is_on_course(cycles) and first.picks(sources) and first.standings.size <= 1 << 56
+  require 0 <= count <= sources.size and count <= first.owed(cycles)
+  claim first.after(count).is_on_course(cycles)
+  claim first.after(count).owed(cycles) == first.owed(cycles) - count
+  claim every i, it in first.standings {
+    first.after(count).standings[i].owed(cycles) == it.owed(cycles) - sources[..count].count_of(i)
+  }
+
+  if count > 0 {
+    owed_after(first, cycles, sources, count - 1)
+    one_less_owed(first.after(count - 1), cycles)
+  }
+}
+
+proof fn owed_at_the_start(plan: Plan, lists: [List<Int>], cycles: Size) {
+  spec first = plan.state(plan.start(), lists)
+
+  require plan.is_plain_for(lists, cycles)
+
+  claim first.is_on_course(cycles) and first.standings.size == lists.size
+  claim every i, source in plan.sources {
+    first.standings[i].owed(cycles) == cycles * source.weight
+  }
+
+  claim first.owed(cycles) == cycles * plan.sources.sum(source => source.weight)
+
+  prove every i, source in plan.sources {
+    first.standings[i].owed(cycles) == cycles * source.weight
+  }
+
+  prove first.standings.map(it => it.owed(cycles))
+    == plan.sources.map(source => cycles * source.weight)
+  sum_scaled(plan.sources, cycles, source => source.weight, source => cycles * source.weight)
+}
