@@ -125,10 +125,18 @@ fn Schedule.forfeit_skipped_turns(edit self, due: Size) {
   proof is_bounded(self, due)
   prove every i in 0..@lanes.size { @lanes[i].source.weight <= max_total_weight }
   for edit lane in @lanes {
+    invariant @lanes.size == (old @lanes).size
+    invariant every i, it in @lanes {
+      it.source == (old @lanes)[i].source and it.source.accepts(it.progress, @position)
+    }
+
     if lane.is_skipped() {
+      proof pace_is_possible(pace, lane.source.weight, @position)
       lane.progress.turns = max(lane.progress.turns, pace.turns * lane.source.weight / pace.weight)
     }
   }
+
+  prove @lanes.map(lane => lane.source.weight) == (old @lanes).map(lane => lane.source.weight)
 }
 
 // Gives the next position to a source that has an item.

@@ -15,6 +15,11 @@ proof fn is_bounded(schedule: Schedule, index: Int) {
   claim 0 <= schedule.lanes[index].progress.turns <= max_total_weight << 56
 }
 
+proof fn pace_is_possible(pace: Progress, weight: Size, position: Size) {
+  require pace.weight > 0 and 0 <= pace.turns <= pace.weight * position
+  claim 0 <= pace.turns * weight / pace.weight <= max(weight, 1) * position
+}
+
 spec fn Lane.standing(self) -> Standing {
   Standing {
     source: @source,
