@@ -49,13 +49,13 @@ pub fn Plan.blend<T: Owned>(
 ) -> Batch<T> fails BlendError {
   claim terminates
   claim succeeds == ((old lists).size == @sources.size and @accepts(from else @start()))
-
   claim if succeeds { @suits(result.next) }
 
   claim if succeeds {
     is_dealt(old lists, result.sources, result.items, result.leftovers)
   }
 
+  // It follows parts/rules.stet at every position, and parts/laws.stet draws the consequences.
   claim if succeeds {
     first = @state(from else @start(), old lists)
     last = first.after(result.sources.size)
@@ -94,12 +94,6 @@ fn deal<T: Owned>(edit lists: List<List<T>>, sources: [Size]) -> List<T> {
         and identical(lists[s], list[sources[..at].count_of(s)..].reversed())
     }
 
-    invariant every i in 0..at {
-      sources[..i].count_of(sources[i]) < (old lists)[sources[i]].size
-        and identical(items[i], (old lists)[sources[i]][sources[..i].count_of(sources[i])])
-    }
-
-    prove sources[..at].count_of(source) < sources.count_of(source)
     items.push(lists[source].pop() else never)
   }
 

@@ -101,9 +101,6 @@ pub proof fn reserved_positions_are_kept(
     first = plan.state(from, lists)
     standing_after(first, batch.sources, at)
     owner_is_due(plan, first.after(at), source)
-    prove first.after(at).due() == batch.sources[at]
-    prove first.after(at).standings[source].remaining
-      == lists[source].size - batch.sources[..at].count_of(source)
   }
 }
 

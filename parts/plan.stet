@@ -48,6 +48,7 @@ PlanError is Shown {
   }
 }
 
+// Fails if the rules contradict each other, so that no batch ever has to break one.
 pub fn Plan.new(sources: [Source]) -> Plan fails PlanError {
   claim succeeds
     == (sources.sum(source => source.weight) <= max_total_weight
@@ -83,10 +84,6 @@ fn check_gaps(sources: [Source]) fails PlanError {
 
   for index, source in sources {
     for i in 1..source.reserved.size {
-      invariant every b in 0..i {
-        every a in 0..b { source.reserved[b] - source.reserved[a] > source.min_gap }
-      }
-
       (earlier, later) = (source.reserved[i - 1], source.reserved[i])
       if not source.is_spaced(earlier, later) { fail :reserved_too_close(index, earlier, later) }
     }

@@ -72,7 +72,7 @@ pub spec fn State.due(self) -> Int? {
   @owner() else @furthest_behind()
 }
 
-// Why the blend can't go on from here, if it can't.
+// Whether it's nobody's turn, or the turn of a source that has no items.
 pub spec fn State.is_stopped(self) -> Bool {
   @due() is not some(due) or @standings[due].remaining <= 0
 }

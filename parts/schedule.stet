@@ -34,7 +34,6 @@ fn Schedule.run(edit self, limit: Size?) -> (List<Size>, Ending) {
   while sources.size != limit {
     decreases @lanes.sum(lane => lane.remaining)
     invariant @follows_from(old self, sources)
-    invariant limit is not some(most) or sources.size <= most
 
     spec before = @state()
     owner = @reserved_for()

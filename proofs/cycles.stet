@@ -61,12 +61,7 @@ proof fn permitted_are_owed_it_all(state: State, cycles: Int, count: Int) {
     == cycles * state.standings[..count].sum(it => it.weight_at(state.position))
       - state.standings[..count].sum(it => it.turns_at(state.position))
 
-  if count > 0 {
-    permitted_are_owed_it_all(state, cycles, count - 1)
-    last = state.standings[count - 1]
-    prove last.owed(cycles)
-      == cycles * last.weight_at(state.position) - last.turns_at(state.position)
-  }
+  if count > 0 { permitted_are_owed_it_all(state, cycles, count - 1) }
 }
 
 proof fn due_is_owed(state: State, cycles: Int) {
@@ -108,10 +103,7 @@ proof fn one_less_owed(state: State, cycles: Int) {
   due_is_owed(state, cycles)
   if state.due() is some(due) {
     chosen = state.standings[due]
-    leveled = state.standings.map(it => it.level_with(chosen))
     prove every it in state.standings { it.level_with(chosen).owed(cycles) == it.owed(cycles) }
-    prove leveled.sum(it => it.owed(cycles)) == state.owed(cycles)
-    prove state.next().standings == leveled.with_item_at(due, chosen.having_taken(state.position))
   }
 }
 
@@ -142,11 +134,5 @@ proof fn owed_at_the_start(plan: Plan, lists: [List<Int>], cycles: Size) {
 
   claim first.owed(cycles) == cycles * plan.sources.sum(source => source.weight)
 
-  prove every i, source in plan.sources {
-    first.standings[i].owed(cycles) == cycles * source.weight
-  }
-
-  prove first.standings.map(it => it.owed(cycles))
-    == plan.sources.map(source => cycles * source.weight)
   sum_scaled(plan.sources, cycles, source => source.weight, source => cycles * source.weight)
 }

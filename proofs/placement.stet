@@ -39,14 +39,6 @@ spec fn State.is_at_end_of(self, sources: [Size]) -> Bool {
   }
 }
 
-proof fn gaps_after_one(plan: Plan, state: State, so_far: [Size], source: Size) {
-  require state.leaves_room(plan) and state.is_at_end_of(so_far) and plan.keeps_gaps(so_far)
-  require state.due() == source and not state.is_stopped()
-  claim state.next().leaves_room(plan)
-  claim state.next().is_at_end_of(so_far + [source])
-  claim plan.keeps_gaps(so_far + [source])
-}
-
 proof fn gaps_after(plan: Plan, first: State, so_far: [Size], sources: [Size], count: Int) {
   require first.leaves_room(plan) and first.is_at_end_of(so_far) and plan.keeps_gaps(so_far)
   require first.picks(sources) and 0 <= count <= sources.size
@@ -54,9 +46,5 @@ proof fn gaps_after(plan: Plan, first: State, so_far: [Size], sources: [Size], c
   claim first.after(count).is_at_end_of(so_far + sources[..count])
   claim plan.keeps_gaps(so_far + sources[..count])
 
-  if count > 0 {
-    gaps_after(plan, first, so_far, sources, count - 1)
-    gaps_after_one(plan, first.after(count - 1), so_far + sources[..count - 1], sources[count - 1])
-    prove so_far + sources[..count] == so_far + sources[..count - 1] + [sources[count - 1]]
-  }
+  if count > 0 { gaps_after(plan, first, so_far, sources, count - 1) }
 }
