@@ -5,9 +5,12 @@
   so we take it to mean that each entry of each list is used at most once. Items are never compared,
   and a post that the caller puts in two lists comes out twice.
 - **Does an item in a reserved position count toward its source's share?** We say yes, so reserving
-  positions for a weighted source moves its items and doesn't add to them.
+  positions for a weighted source moves its items and doesn't add to them. README.md says what
+  happens if they come to more than its share.
 - **What is a share while some source isn't permitted?** We divide among the permitted sources
   alone, so posts and suggestions stay at five to two however much the promotions are held back.
+- **Which wins when only a spaced source has items left?** The gap does. The blend ends, and those
+  items are leftovers.
 
 ## Rules that must always hold
 1. Every source keeps its own order, and each of my items is either in the blend once or in the

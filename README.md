@@ -58,3 +58,37 @@ isn't signed, so a client that's given one could edit it to shift its own feed.
 A batch takes time in proportion to its size times the number of sources, plus the size of the
 lists. Two million items from four sources take about 0.2 s. For small pages, pass in a few pages'
 worth of each list and not millions of items.
+
+## Two things to watch for
+- **Items are never compared.** If one can be in two lists, drop the repeats before you blend, and
+  keep `seen` for any items that you add later:
+  ```stet
+  var seen = Set<Text>()
+  for edit list in lists { list.retain(item => seen.add(item)) }
+  ```
+- **Reserved items count toward their source's share.** If they come to more than that share, the
+  heaviest of the other sources are furthest behind, and the light ones lose out. Give such a source
+  weight 0, and the others keep their ratio.
+
+## What's proved
+These hold for every plan and for lists of any length. They're checked with Int items, and the
+first with Text too. The claims are on `Plan.new` and `Plan.blend`, and in parts/laws.stet.
+- Every source keeps its order, and each entry of each list is either in the batch once, marked
+  with its source, or in the leftovers.
+- A position that isn't reserved goes to the permitted source that's furthest behind its share,
+  as parts/rules.stet defines those words. A batch ends exactly when its `ending` says.
+- Without placement rules, and while the lists last, each full cycle from the start holds exactly
+  the weighted counts.
+- A reserved position goes to its source, unless that has run out and its policy is `:skip`.
+- No two items of a source are closer than its gap, over any number of batches by one plan, with or
+  without refills.
+- Blending the leftovers from the cursor gives the same items, sources, leftovers and cursor as
+  blending once.
+- A plan is refused only for the reasons above, or for too much weight. It accepts its own cursors
+  for the first 2^55 positions.
+- A blend always ends, and never panics or overflows, even from a forged cursor.
+
+It's only tested that a cursor survives JSON, that a refilled `:stop` source goes on as if it had
+never run out, that a refilled `:skip` source doesn't flood the blend, and that the others keep
+their ratio while one is skipped or held back. The tests also compare generated plans, batches and
+refills with a slow model.

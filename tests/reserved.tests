@@ -42,3 +42,9 @@ test "two sources can't reserve one position" {
   clash = Source { ..suggestions, reserved: [9, 2] }
   expect Plan.new([posts, clash, notices]) fails :reserved_twice(2, 1, 2)
 }
+
+test "with weight 0, frequent reserved positions leave the others' ratio alone" {
+  every_third = Source { ..notices, reserved: List.filled_by(70, i => 3 * i) }
+  batch = Plan.new([posts, suggestions, every_third]).blend(lists_of([100, 40, 70]))
+  expect pattern(batch).replace("c", "") == "abaaaba".repeat(20)
+}

@@ -50,3 +50,12 @@ test "the weights can add up to the limit, and no more" {
   expect weighted([max_total_weight, 1]) fails :weights_too_large
   expect weighted(List.filled(200, 1 << 56)) fails :weights_too_large
 }
+
+test "equal items are separate entries, unless the caller drops the repeats first" {
+  var lists: List<List<Text>> = [["owl", "fox"], ["fox", "elk"]]
+  expect weighted([1, 1]).blend(lists).items == ["owl", "fox", "fox", "elk"]
+
+  var seen = Set<Text>()
+  for edit list in lists { list.retain(item => seen.add(item)) }
+  expect weighted([1, 1]).blend(lists).items == ["owl", "elk", "fox"]
+}
