@@ -48,8 +48,11 @@ pub fn Plan.blend<T: Owned>(
   from: Cursor? = none,
 ) -> Batch<T> fails BlendError {
   claim terminates
-  claim succeeds == ((old lists).size == @sources.size and @accepts(from else @start()))
-  claim if succeeds { @suits(result.next) }
+  claim succeeds
+    == ((old lists).size == @sources.size
+      and (from is not some(given) or (given.position <= 1 << 55 and given.suits(self))))
+
+  claim if succeeds { result.next.suits(self) }
 
   claim if succeeds {
     is_dealt(old lists, result.sources, result.items, result.leftovers)

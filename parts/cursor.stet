@@ -27,6 +27,9 @@ data Progress {
 
 // Returns the cursor of a blend that has no items yet.
 pub fn Plan.start(self) -> Cursor {
+  claim result.position == 0 and result.suits(self)
+  claim every it in result.progress { it.turns == 0 and it.last_position is none }
+
   progress =
     @sources.map(source => Progress { weight: source.weight, min_gap: source.min_gap, turns: 0 })
   Cursor { position: 0, progress }
@@ -34,17 +37,18 @@ pub fn Plan.start(self) -> Cursor {
 
 // Whether a blend by this plan can go on from the cursor, which may have been read from outside.
 fn Plan.accepts(self, cursor: Cursor) -> Bool {
-  cursor.position <= farthest_start and @suits(cursor)
-}
+  claim result == (cursor.position <= farthest_start and cursor.suits(self))
 
-fn Plan.suits(self, cursor: Cursor) -> Bool {
-  cursor.progress.size == @sources.size
+  cursor.position <= farthest_start
+    and cursor.progress.size == @sources.size
     and every i, source in @sources { source.accepts(cursor.progress[i], cursor.position) }
 }
 
 // Under another weight or gap, a source could be far behind, and fill whole batches to catch up.
 // Its reserved positions can change, unless the next one is too close to its latest item.
 fn Source.accepts(self, progress: Progress, position: Size) -> Bool {
+  claim if @is_valid() { result == progress.suits(self, position) }
+
   progress.weight == @weight
     and progress.min_gap == @min_gap
     and progress.is_possible(position)

@@ -2,8 +2,43 @@
 
 part of blend
 
-// Together with `blend`'s own claims, this says that a plan only refuses a stranger's cursor.
-pub proof fn the_start_is_accepted(plan: Plan) { claim plan.accepts(plan.start()) }
+// A plan goes on from its own cursors, with any lists. This law and the next don't mention `suits`,
+// so a slip in that rule would break them.
+pub proof fn own_cursors_are_accepted(
+  plan: Plan,
+  lists: List<List<Int>>,
+  limit: Size?,
+  from: Cursor?,
+  next_lists: List<List<Int>>,
+  next_limit: Size?,
+) {
+  spec is_miscounted = next_lists.size != plan.sources.size
+
+  claim if plan.blend(next_lists, next_limit, plan.start()) fails { is_miscounted }
+  claim if plan.blend(lists, limit, from) returns batch and batch.next.position <= 1 << 55 {
+    if plan.blend(next_lists, next_limit, batch.next) fails { is_miscounted }
+  }
+}
+
+// A plan never goes on from the cursor of a plan that has other weights or gaps.
+pub proof fn other_cursors_are_refused(
+  plan: Plan,
+  other: Plan,
+  lists: List<List<Int>>,
+  limit: Size?,
+  from: Cursor?,
+  next_lists: List<List<Int>>,
+  next_limit: Size?,
+) {
+  require other.sources.size != plan.sources.size or any i, source in plan.sources {
+    other.sources[i].weight != source.weight or other.sources[i].min_gap != source.min_gap
+  }
+
+  claim plan.blend(next_lists, next_limit, other.start()) fails
+  claim if other.blend(lists, limit, from) returns batch {
+    plan.blend(next_lists, next_limit, batch.next) fails
+  }
+}
 
 // Two batches are the same as one whose limit is the sum of theirs, or that has no limit if the
 // second has none. They end at the same cursor, so that goes for any number of batches.

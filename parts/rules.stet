@@ -1,7 +1,24 @@
-// The rule for each position, in the terms that the claims use. None of this is compiled, and it
-// calls none of the code that it judges.
+// The rules for cursors and for each position, in the terms that the claims use. None of this is
+// compiled, and it calls none of the code that it judges.
 
 part of blend
+
+pub spec fn Cursor.suits(self, plan: Plan) -> Bool {
+  @progress.size == plan.sources.size
+    and every i, source in plan.sources { @progress[i].suits(source, @position) }
+}
+
+// It was made under this source's weight and gap, and has at most a cycle's worth of turns for each
+// position. Its latest item is in the past, and a gap away from each reserved position that's left.
+spec fn Progress.suits(self, source: Source, position: Int) -> Bool {
+  @weight == source.weight
+    and @min_gap == source.min_gap
+    and 0 <= @turns <= max(source.weight, 1) * position
+    and (@last_position is not some(last)
+      or (last < position and every reserved in source.reserved {
+        reserved < position or reserved - last > source.min_gap
+      }))
+}
 
 // One source, between two positions.
 pub spec data Standing { source: Source, turns: Int, last_position: Int?, remaining: Int }

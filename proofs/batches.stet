@@ -69,7 +69,7 @@ proof fn batches_join(
 }
 
 proof fn cursors_match(plan: Plan, a: Batch<Int>, b: Batch<Int>) {
-  require plan.suits(a.next) and plan.suits(b.next)
+  require a.next.suits(plan) and b.next.suits(plan)
   require a.leftovers.size == plan.sources.size and b.leftovers.size == plan.sources.size
   require plan.state(a.next, a.leftovers) == plan.state(b.next, b.leftovers)
   claim a.next == b.next

@@ -1,3 +1,4 @@
+import blend { Plan, Source }
 import ./helpers { lists_of, pattern, weighted }
 
 test "a batch can end in the middle of a cycle, and the next one picks up there" {
@@ -38,4 +39,19 @@ test "a cursor from other weights is refused" {
   expect weighted([2, 5]).blend(lists_of([9, 9]), from: cursor) fails :wrong_cursor
   expect weighted([5]).blend(lists_of([9]), from: cursor) fails :wrong_cursor
   expect weighted([5, 2, 1]).blend(lists_of([9, 9, 9]), from: cursor) fails :wrong_cursor
+}
+
+test "a cursor is refused if any one weight or gap has changed, by however little" {
+  var sources: List<Source> = [
+    Source { weight: 80, when_empty: :stop, min_gap: 1 },
+    Source { weight: 15, when_empty: :skip, min_gap: 1 },
+    Source { weight: 5, when_empty: :skip, min_gap: 12 },
+  ]
+
+  lists = lists_of([30, 30, 30])
+  cursor = Plan.new(sources).blend(lists, limit: each(0, 1, 20)).next
+
+  edit source = sources[each(0..3)]
+  if each(true, false) { source.weight += each(-1, 1) } else { source.min_gap += each(-1, 1) }
+  expect Plan.new(sources).blend(lists, from: cursor) fails :wrong_cursor
 }

@@ -25,7 +25,9 @@ test "a cursor that no blend could have reached is refused" {
   (real, forged) = each(
     (`"turns":"1"`, `"turns":"-1"`),
     (`"turns":"1"`, `"turns":"170141183460469231731687303715884105727"`),
+    (`"turns":"1"`, `"turns":"3"`),
     (`"last_position":1`, `"last_position":2`),
+    (`"position":2`, `"position":36028797018963969`),
     (`"position":2`, `"position":72057594037927936`),
   )
 
