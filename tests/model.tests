@@ -1,28 +1,8 @@
 // Compares the package with a slow model, which works each position out from the blend so far.
 
-import blend { Ending, Plan, Source, WhenEmpty }
+import blend { Ending, Plan, Source }
+import ./drawing { Cramped, Drawn, Few, Many, Slots, Some, sources_of, widened }
 import ./helpers { lists_of }
-
-// The ranges are small, so that the rules often get in each other's way.
-type Few = Int where 0 <= it <= 4
-type Some = Int where 0 <= it <= 24
-
-data Drawn { weight: Few, when_empty: WhenEmpty, min_gap: Few, size: Some, refill: Few }
-
-// Makes a valid plan's sources. `owners` proposes a source for each position, and is ignored where
-// there's no such source or its gap is in the way.
-fn sources_of(drawn: [Drawn], owners: [Some]) -> List<Source> {
-  var sources =
-    drawn.map(it => Source { weight: it.weight, when_empty: it.when_empty, min_gap: it.min_gap })
-  for position, owner in owners {
-    edit source = sources.get(owner) else continue
-    if source.reserved.all(other => position - other > source.min_gap) {
-      source.reserved.insert(0, position)
-    }
-  }
-
-  sources
-}
 
 type Model {
   sources: List<Source>,
@@ -59,8 +39,8 @@ fn Model.step(edit self) -> Ending? {
   all = List.filled_by(@sources.size, source => source)
   owners = all.filter(it => @sources[it].reserved.has(@history.size) and not @is_skipped(it))
   permitted = all.filter(it => @is_permitted(it))
-  furthest =
-    permitted.filter(a => permitted.all(b => @behind(a, permitted) >= @behind(b, permitted)))
+  most_behind = permitted.map(it => @behind(it, permitted)).max()
+  furthest = permitted.filter(it => @behind(it, permitted) == most_behind)
 
   source = (owners + furthest).first() else return :none_permitted
   if @lists[source].is_empty() { return :ran_out(source) }
@@ -84,12 +64,7 @@ fn Model.fill(edit self, limit: Size) -> Ending {
   :full
 }
 
-test "batches with refills agree with the model" (
-  all_drawn: List<Drawn>,
-  owners: List<Some>,
-  limits: List<Some>,
-) {
-  drawn = all_drawn.first_items(5)
+fn check_against_model(drawn: [Drawn], owners: [Some], limits: [Many]) {
   sources = sources_of(drawn, owners)
   plan = Plan.new(sources)
   var lists = lists_of(drawn.map(it => it.size)), cursor = plan.start()
@@ -114,12 +89,44 @@ test "batches with refills agree with the model" (
   }
 }
 
-test "any batches give the same list as blending once" (
-  all_drawn: List<Drawn>,
+test "batches with refills agree with the model" (
+  drawn: List<Cramped>,
   owners: List<Some>,
-  limits: List<Few>,
+  limits: List<Some>,
 ) {
-  drawn = all_drawn.first_items(5)
+  check_against_model(drawn.first_items(5).map(widened), owners, limits.map(it => Many(it)))
+}
+
+test "large weights, long gaps and recurring slots agree with the model" (
+  drawn: List<Drawn>,
+  owners: List<Some>,
+  limits: List<Many>,
+) {
+  check_against_model(drawn.first_items(6), owners, limits.first_items(8))
+}
+
+test "a feed of 80, 15 and 5 agrees with the model" {
+  posts = Drawn {
+    weight: 80,
+    when_empty: each(:stop, :skip),
+    min_gap: none,
+    slots: none,
+    size: 100,
+    refill: 70,
+  }
+
+  suggestions = Drawn { ..posts, weight: 15, when_empty: :skip, size: each(5, 100), refill: 20 }
+  promotions = Drawn {
+    ..suggestions,
+    weight: 5,
+    min_gap: each(0, 9, 19, 30),
+    slots: each(none, Slots { first: 2, between: 9 }),
+  }
+
+  check_against_model([posts, suggestions, promotions], [], [50; 8])
+}
+
+fn check_against_blending_once(drawn: [Drawn], owners: [Some], limits: [Many]) {
   plan = Plan.new(sources_of(drawn, owners))
   var lists = lists_of(drawn.map(it => it.size)), cursor = plan.start(), items = List<Text>()
   once = plan.blend(lists)
@@ -134,4 +141,20 @@ test "any batches give the same list as blending once" (
   rest = plan.blend(lists, from: cursor)
   expect items + rest.items == once.items
   expect rest.leftovers == once.leftovers and rest.next == once.next and rest.ending == once.ending
+}
+
+test "any batches give the same list as blending once" (
+  drawn: List<Cramped>,
+  owners: List<Some>,
+  limits: List<Few>,
+) {
+  check_against_blending_once(drawn.first_items(5).map(widened), owners, limits.map(it => Many(it)))
+}
+
+test "with large weights and long gaps, batches give the same list as blending once" (
+  drawn: List<Drawn>,
+  owners: List<Some>,
+  limits: List<Some>,
+) {
+  check_against_blending_once(drawn.first_items(6), owners, limits.map(it => Many(it)))
 }

@@ -1,4 +1,5 @@
 import blend { Plan, Source, max_total_weight }
+import ./drawing { Many }
 import ./helpers { lists_of, pattern, weighted }
 
 test "five posts for every two suggestions, evenly spread" {
@@ -17,14 +18,28 @@ test "a heavy source isn't crowded out by many light ones" {
   expect pattern(weighted([1, 1, 1, 1, 4]).blend(lists_of([1, 1, 1, 1, 4]))) == "eaebcede"
 }
 
-test "every cycle holds exactly the weighted counts" {
-  weights: List<Size> = [each(0..6), each(0..6), each(0..6), each(1..4)]
+fn check_cycles(weights: [Size]) {
   cycle = weights.sum()
   batch = weighted(weights).blend(lists_of(weights.map(weight => 3 * weight)))
   expect batch.sources.size == 3 * cycle
   for sources in batch.sources.chunks(cycle) {
     for source, weight in weights { expect sources.count(it => it == source) == weight }
   }
+}
+
+test "every cycle holds exactly the weighted counts" {
+  check_cycles([each(0..6), each(0..6), each(0..6), each(1..4)])
+}
+
+test "cycles of large weights hold exactly their counts" (others: List<Many>) {
+  var weights: List<Size> = [80, 15, 5]
+  for weight in others.first_items(5) { weights.push(weight) }
+  check_cycles(weights)
+}
+
+test "weights of 80, 15 and 5 are spread as evenly as 16, 3 and 1" {
+  batch = weighted([80, 15, 5]).blend(lists_of([80, 15, 5]))
+  expect pattern(batch) == "aabaaaaacaabaaaaabaa".repeat(5)
 }
 
 test "with no weight to go by, nothing is taken" {
