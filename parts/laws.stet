@@ -40,6 +40,10 @@ pub proof fn other_cursors_are_refused(
   }
 }
 
+pub proof fn a_cursor_survives_json(cursor: Cursor) {
+  claim json.try_decode<Cursor>(json.encode(cursor)) == cursor
+}
+
 // Two batches are the same as one whose limit is the sum of theirs, or that has no limit if the
 // second has none. They end at the same cursor, so that goes for any number of batches.
 pub proof fn batches_match_blending_once(

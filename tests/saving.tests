@@ -1,5 +1,6 @@
 import blend { Cursor, Plan, Source, max_total_weight }
 import json
+import ./drawing { Drawn, Many, Some, sources_of }
 import ./helpers { lists_of, pattern, weighted }
 
 fn feed() -> Plan {
@@ -19,6 +20,58 @@ test "a blend continues from a cursor that was saved as JSON" {
 
   second = feed().blend(first.leftovers, from: json.decode<Cursor>(saved))
   expect first.items + second.items == feed().blend(lists_of([6, 3])).items
+}
+
+fn check_saving(cursor: Cursor, text: Str, next_page: Str) {
+  expect json.encode(cursor) == text
+
+  loaded = json.decode<Cursor>(text)
+  expect loaded == cursor
+  expect pattern(feed().blend(lists_of([9, 9]), limit: 6, from: loaded)) == next_page
+}
+
+test "the starting cursor can be saved" {
+  text = `{"position":0,"progress":[{"weight":2,"min_gap":0,"turns":"0"},`
+    + `{"weight":1,"min_gap":3,"turns":"0"}]}`
+  check_saving(feed().start(), text, "abaaab")
+}
+
+test "a cursor can be saved before a source has had an item" {
+  text = `{"position":1,"progress":[{"weight":2,"min_gap":0,"turns":"1","last_position":0},`
+    + `{"weight":1,"min_gap":3,"turns":"0"}]}`
+  check_saving(feed().blend(lists_of([9, 9]), limit: 1).next, text, "baaaba")
+}
+
+test "turns that were forfeited stay forfeited in a saved cursor" {
+  text = `{"position":20,"progress":[{"weight":2,"min_gap":0,"turns":"20","last_position":19},`
+    + `{"weight":1,"min_gap":3,"turns":"9"}]}`
+  check_saving(feed().blend(lists_of([20, 0])).next, text, "baaaba")
+}
+
+test "a source can forfeit more turns than 32 bits hold, and still be saved" {
+  plan = weighted([max_total_weight - 1, 1], :skip)
+  cursor = plan.blend(lists_of([0, 11])).next
+  expect json.encode(cursor).contains(`"turns":"9999999990"`)
+  expect plan.blend(lists_of([0, 0]), from: json.decode<Cursor>(json.encode(cursor))).next == cursor
+}
+
+test "a cursor can be saved before every page" (
+  all_drawn: List<Drawn>,
+  owners: List<Some>,
+  limits: List<Many>,
+) {
+  drawn = all_drawn.first_items(6)
+  plan = Plan.new(sources_of(drawn, owners))
+  var lists = lists_of(drawn.map(it => it.size)), cursor = plan.start()
+
+  for limit in limits {
+    loaded = json.decode<Cursor>(json.encode(cursor))
+    expect loaded == cursor
+
+    batch = plan.blend(lists, limit, from: loaded)
+    lists = batch.leftovers
+    cursor = batch.next
+  }
 }
 
 test "a cursor that no blend could have reached is refused" {
