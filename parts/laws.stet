@@ -54,11 +54,7 @@ pub proof fn batches_match_blending_once(
   second_limit: Size?,
   whole_limit: Size?,
 ) {
-  require if second_limit is some(limit) {
-    whole_limit is some(whole) and whole == first_limit + limit
-  } else {
-    whole_limit is none
-  }
+  require is_longer_by(first_limit, whole_limit, second_limit)
 
   claim if plan.blend(lists, first_limit, from) returns first
       and plan.blend(first.leftovers, second_limit, first.next) returns second
@@ -84,6 +80,76 @@ pub proof fn batches_match_blending_once(
     )
     dealing_joins(lists, first, second, once)
     cursors_match(plan, once, second)
+  }
+}
+
+pub spec fn is_longer_by(count: Int, longer: Size?, shorter: Size?) -> Bool {
+  limit = shorter else return longer is none
+  longer is some(whole) and whole == count + limit
+}
+
+// Appending `more` to the leftovers and going on is the same as having had those items all along.
+// That holds for a :stop source even if it ran out, and for a :skip source as long as it didn't.
+pub proof fn refills_match_blending_once(
+  plan: Plan,
+  lists: List<List<Int>>,
+  more: List<List<Int>>,
+  refilled: List<List<Int>>,
+  whole: List<List<Int>>,
+  from: Cursor?,
+  first_limit: Size?,
+  second_limit: Size?,
+  whole_limit: Size?,
+) {
+  require are_joined(lists, more, whole)
+
+  claim if plan.blend(lists, first_limit, from) returns first
+      and plan.is_refilled_in_time(first.leftovers, more)
+      and are_joined(first.leftovers, more, refilled)
+      and is_longer_by(first.sources.size, whole_limit, second_limit)
+      and plan.blend(refilled, second_limit, first.next) returns second
+      and plan.blend(whole, whole_limit, from) returns once {
+    once.items == first.items + second.items
+      and once.sources == first.sources + second.sources
+      and once.leftovers == second.leftovers
+      and once.next == second.next
+      and once.ending == second.ending
+  }
+
+  if plan.blend(lists, first_limit, from) returns first
+      and plan.is_refilled_in_time(first.leftovers, more)
+      and are_joined(first.leftovers, more, refilled)
+      and is_longer_by(first.sources.size, whole_limit, second_limit)
+      and plan.blend(refilled, second_limit, first.next) returns second
+      and plan.blend(whole, whole_limit, from) returns once {
+    cursor = from else plan.start()
+    refill_tops_up(plan, cursor, lists, more, whole)
+    refill_tops_up(plan, first.next, first.leftovers, more, refilled)
+    prove plan.state(first.next, first.leftovers).can_wait_for(more)
+    refilled_picks_join(
+      plan.state(cursor, lists),
+      more,
+      first.sources,
+      second,
+      second_limit,
+      once,
+      whole_limit,
+    )
+    dealt_from_longer_lists(lists, more, whole, first, refilled)
+    dealing_joins(whole, Batch { ..first, leftovers: refilled }, second, once)
+    cursors_match(plan, once, second)
+  }
+}
+
+pub spec fn are_joined(fronts: [List<Int>], backs: [List<Int>], joined: [List<Int>]) -> Bool {
+  backs.size == fronts.size
+    and joined.size == fronts.size
+    and every i, list in joined { list == fronts[i] + backs[i] }
+}
+
+pub spec fn Plan.is_refilled_in_time(self, leftovers: [List<Int>], more: [List<Int>]) -> Bool {
+  leftovers.size == @sources.size and more.size == @sources.size and every i, source in @sources {
+    source.when_empty == :stop or leftovers[i].size > 0 or more[i].size == 0
   }
 }
 

@@ -38,11 +38,7 @@ proof fn batches_join(
   spec middle = start.after(first.sources.size)
   spec end = middle.after(second.sources.size)
 
-  require if second_limit is some(limit) {
-    whole_limit is some(whole) and whole == first_limit + limit
-  } else {
-    whole_limit is none
-  }
+  require is_longer_by(first_limit, whole_limit, second_limit)
 
   require start.picks(first.sources)
     and middle.ends_with(first.ending, first.sources.size, first_limit)

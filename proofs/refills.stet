@@ -1,0 +1,129 @@
+// Lemmas for the law that a refill is the same as having had the items all along. The rule only
+// looks at a list to see whether its source is skipped, or has run out at its turn.
+
+part of blend
+
+// The same state, with these items added to the end of each list.
+spec fn State.topped_up(self, more: [List<Int>]) -> State {
+  standings = range_list(0, min(@standings.size, more.size))
+    .map(i => Standing { ..@standings[i], remaining: @standings[i].remaining + more[i].size })
+
+  State { position: @position, standings }
+}
+
+// No source that has more items to come is skipped.
+spec fn State.can_wait_for(self, more: [List<Int>]) -> Bool {
+  more.size == @standings.size and every i, it in @standings {
+    it.remaining >= 0 and (more[i].size == 0 or not it.is_skipped())
+  }
+}
+
+proof fn same_source_is_due(state: State, more: [List<Int>]) {
+  spec full = state.topped_up(more)
+
+  require state.can_wait_for(more)
+
+  claim full.owner() == state.owner() and full.due() == state.due()
+
+  prove every i, it in state.standings { full.standings[i].is_skipped() == it.is_skipped() }
+  prove every i, it in state.standings {
+    full.standings[i].owns(state.position) == it.owns(state.position)
+  }
+
+  prove full.owner() == state.owner()
+  prove every i, it in state.standings {
+    full.standings[i].is_permitted(state.position) == it.is_permitted(state.position)
+  }
+
+  prove full.standings.map(it => it.weight_at(state.position))
+    == state.standings.map(it => it.weight_at(state.position))
+  prove full.permitted_weight() == state.permitted_weight()
+  prove full.standings.map(it => it.turns_at(state.position))
+    == state.standings.map(it => it.turns_at(state.position))
+  prove full.permitted_turns() == state.permitted_turns()
+  prove every i, it in state.standings { full.shortfall(full.standings[i]) == state.shortfall(it) }
+  prove every i, it in state.standings {
+    full.is_furthest_behind(full.standings[i]) == state.is_furthest_behind(it)
+  }
+
+  prove full.furthest_behind() == state.furthest_behind()
+}
+
+proof fn same_next_state(state: State, more: [List<Int>]) {
+  require state.can_wait_for(more) and not state.is_stopped()
+  claim state.topped_up(more).due() == state.due() and not state.topped_up(more).is_stopped()
+  claim state.topped_up(more).next() == state.next().topped_up(more)
+
+  same_source_is_due(state, more)
+}
+
+proof fn same_picks(first: State, more: [List<Int>], sources: [Size], count: Int) {
+  require first.picks(sources) and 0 <= count <= sources.size
+  require first.after(count).can_wait_for(more)
+  claim first.topped_up(more).after(count) == first.after(count).topped_up(more)
+  claim first.topped_up(more).picks(sources[..count])
+
+  if count > 0 {
+    prove first.after(count - 1).can_wait_for(more)
+    same_picks(first, more, sources, count - 1)
+    same_next_state(first.after(count - 1), more)
+  }
+}
+
+proof fn refilled_picks_join(
+  start: State,
+  more: [List<Int>],
+  first: [Size],
+  second: Batch<Int>,
+  second_limit: Size?,
+  once: Batch<Int>,
+  whole_limit: Size?,
+) {
+  spec full = start.topped_up(more)
+  spec middle = start.after(first.size).topped_up(more)
+  spec end = middle.after(second.sources.size)
+
+  require is_longer_by(first.size, whole_limit, second_limit)
+  require start.picks(first) and start.after(first.size).can_wait_for(more)
+  require middle.picks(second.sources)
+    and end.ends_with(second.ending, second.sources.size, second_limit)
+  require full.picks(once.sources)
+    and full.after(once.sources.size).ends_with(once.ending, once.sources.size, whole_limit)
+
+  claim once.sources == first + second.sources and once.ending == second.ending
+  claim full.after(once.sources.size) == end
+
+  same_picks(start, more, first, first.size)
+  picks_join(full, first, second.sources)
+  picks_are_unique(
+    full,
+    whole_limit,
+    once.sources,
+    once.ending,
+    first + second.sources,
+    second.ending,
+  )
+}
+
+proof fn refill_tops_up(
+  plan: Plan,
+  cursor: Cursor,
+  lists: [List<Int>],
+  more: [List<Int>],
+  joined: [List<Int>],
+) {
+  require are_joined(lists, more, joined)
+  claim plan.state(cursor, joined) == plan.state(cursor, lists).topped_up(more)
+}
+
+proof fn dealt_from_longer_lists(
+  lists: [List<Int>],
+  more: [List<Int>],
+  whole: [List<Int>],
+  batch: Batch<Int>,
+  refilled: [List<Int>],
+) {
+  require is_dealt(lists, batch.sources, batch.items, batch.leftovers)
+  require are_joined(lists, more, whole) and are_joined(batch.leftovers, more, refilled)
+  claim is_dealt(whole, batch.sources, batch.items, refilled)
+}
