@@ -1,12 +1,15 @@
 # Notes
 
 ## Open questions
+- **Is a source still permitted when its reserved positions have put it far over its share?** We say
+  no, until the others catch up. If it were, its surplus would swell their shares, so the light ones
+  would lose out, and a refilled `:skip` source could flood the blend without any bound.
 - **Does "no item appears twice" cover equal items in two lists?** SPEC.md gives items no identity,
   so we take it to mean that each entry of each list is used at most once. Items are never compared,
   and a post that the caller puts in two lists comes out twice.
 - **Does an item in a reserved position count toward its source's share?** We say yes, so reserving
-  positions for a weighted source moves its items and doesn't add to them. README.md says what
-  happens if they come to more than its share.
+  positions for a weighted source moves its items and doesn't add to them, unless they come to more
+  than its share.
 - **What is a share while some source isn't permitted?** We divide among the permitted sources
   alone, so posts and suggestions stay at five to two however much the promotions are held back.
 - **Which wins when only a spaced source has items left?** The gap does. The blend ends, and those
@@ -21,10 +24,17 @@
 5. Two items of a spaced source are never closer than I allowed, even across batches.
 6. A source that runs out is handled by the policy that I stated, and a batch never ends early
    without saying why.
-7. Blending in several batches gives the same list as blending once.
+7. Blending in several batches gives the same list as blending once, and so does refilling a
+   `:stop` source that ran out.
+8. A refilled `:skip` source doesn't flood the blend, and the others keep their ratio whatever one
+   source does. README.md gives the bound.
+9. A plan goes on from its own cursors, saved or not, and never from those of other weights or gaps.
 
 ## Other rules
 - A skipped source forfeits turns as the others take theirs: before a source takes a turn by weight,
   each skipped one is brought up to as many cycles' worth of turns as that source has, rounded down.
+- A source is far ahead, and only gets its reserved positions, if without its latest turn it has as
+  many cycles' worth as another would have with `n / 2` more turns, for `n` sources, rounded down.
+  That other source has to have a weight and no gap, and not be skipped.
 - A position that's listed twice for one source is reserved once.
 - A spaced source that was held back catches up on its share as soon as its gap allows.

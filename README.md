@@ -67,8 +67,7 @@ worth of each list and not millions of items.
   for edit list in lists { list.retain(item => seen.add(item)) }
   ```
 - **Reserved items count toward their source's share.** If they come to more than that share, the
-  heaviest of the other sources are furthest behind, and the light ones lose out. Give such a source
-  weight 0, and the others keep their ratio.
+  source gets no other positions until the rest have caught up. The rest keep their ratio meanwhile.
 
 ## What's proved
 These hold for every plan and for lists of any length. They're checked with Int items, and the
@@ -88,7 +87,6 @@ first with Text too. The claims are on `Plan.new` and `Plan.blend`, and in parts
   for the first 2^55 positions.
 - A blend always ends, and never panics or overflows, even from a forged cursor.
 
-It's only tested that a cursor survives JSON, that a refilled `:stop` source goes on as if it had
-never run out, that a refilled `:skip` source doesn't flood the blend, and that the others keep
+It's only tested that a refilled `:skip` source doesn't flood the blend, and that the others keep
 their ratio while one is skipped or held back. The tests also compare generated plans, batches and
 refills with a slow model.

@@ -45,7 +45,8 @@ spec fn Standing.owns(self, position: Int) -> Bool {
   not @is_skipped() and any reserved in @source.reserved { reserved == position }
 }
 
-spec fn Standing.is_permitted(self, position: Int) -> Bool {
+// Whether its own rules let it take a position that isn't reserved.
+spec fn Standing.is_ready(self, position: Int) -> Bool {
   @source.weight > 0
     and not @is_skipped()
     and (@last_position is not some(last) or position - last > @source.min_gap)
@@ -54,17 +55,39 @@ spec fn Standing.is_permitted(self, position: Int) -> Bool {
     }
 }
 
-spec fn Standing.weight_at(self, position: Int) -> Int {
-  if @is_permitted(position) { @source.weight } else { 0 }
+// It's in line for every position that isn't reserved.
+spec fn Standing.is_steady(self) -> Bool {
+  @source.weight > 0 and @source.min_gap == 0 and not @is_skipped()
 }
 
-spec fn Standing.turns_at(self, position: Int) -> Int {
-  if @is_permitted(position) { @turns } else { 0 }
+// Even with one turn fewer, it has had as many cycles' worth as `other` would with `leeway` more.
+spec fn Standing.is_far_ahead_of(self, other: Standing, leeway: Int) -> Bool {
+  (@turns - 1) * other.source.weight >= (other.turns + leeway) * @source.weight
 }
 
-spec fn State.permitted_weight(self) -> Int { @standings.sum(it => it.weight_at(@position)) }
+spec fn State.leeway(self) -> Int { @standings.size / 2 }
 
-spec fn State.permitted_turns(self) -> Int { @standings.sum(it => it.turns_at(@position)) }
+spec fn State.is_far_ahead(self, standing: Standing) -> Bool {
+  any other in @standings {
+    other.is_steady() and standing.is_far_ahead_of(other, @leeway())
+  }
+}
+
+spec fn State.is_permitted(self, standing: Standing) -> Bool {
+  standing.is_ready(@position) and not @is_far_ahead(standing)
+}
+
+spec fn State.weight_of(self, standing: Standing) -> Int {
+  if @is_permitted(standing) { standing.source.weight } else { 0 }
+}
+
+spec fn State.turns_of(self, standing: Standing) -> Int {
+  if @is_permitted(standing) { standing.turns } else { 0 }
+}
+
+spec fn State.permitted_weight(self) -> Int { @standings.sum(it => @weight_of(it)) }
+
+spec fn State.permitted_turns(self) -> Int { @standings.sum(it => @turns_of(it)) }
 
 // How far a source would be behind its share if it missed this position, times permitted_weight.
 spec fn State.shortfall(self, standing: Standing) -> Int {
@@ -72,8 +95,8 @@ spec fn State.shortfall(self, standing: Standing) -> Int {
 }
 
 spec fn State.is_furthest_behind(self, standing: Standing) -> Bool {
-  standing.is_permitted(@position) and every other in @standings {
-    not other.is_permitted(@position) or @shortfall(other) <= @shortfall(standing)
+  @is_permitted(standing) and every other in @standings {
+    not @is_permitted(other) or @shortfall(other) <= @shortfall(standing)
   }
 }
 

@@ -36,6 +36,7 @@ fn Schedule.run(edit self, limit: Size?) -> (List<Size>, Ending) {
     invariant @follows_from(old self, sources)
 
     spec before = @state()
+    spec earlier = self
     owner = @reserved_for()
     due = owner else @furthest_behind() else return (sources, :none_permitted)
     prove before.due() == due
@@ -43,6 +44,7 @@ fn Schedule.run(edit self, limit: Size?) -> (List<Size>, Ending) {
     if owner is none { @forfeit_skipped_turns(due) }
     @advance(due)
     prove @state() == before.next()
+    proof one_item_fewer(earlier, self, due)
     sources.push(due)
   }
 
@@ -59,57 +61,6 @@ fn Schedule.reserved_for(self) -> Size? {
   @lanes.find_where(
     lane => lane.source.next_reserved(@position) == @position and not lane.is_skipped()
   )
-}
-
-// Whether this source may compete for a position that isn't reserved. An empty one that isn't
-// skipped still competes, so that the batch stops at its turn.
-fn Lane.is_permitted(self, position: Size) -> Bool {
-  claim if @source.is_valid() { result == @standing().is_permitted(position) }
-
-  @source.weight > 0
-    and not @is_skipped()
-    and @source.is_spaced(@progress.last_position, position)
-    and @source.is_spaced(position, @source.next_reserved(position))
-}
-
-// The permitted sources share out the turns that they've had between them, and the one that's being
-// decided, in proportion to their weights. Returns the one whose own turns fall furthest short of
-// its share. A tie goes to the earliest in the plan.
-fn Schedule.furthest_behind(self) -> Size? {
-  proved require @is_valid()
-  claim result == @state().furthest_behind()
-
-  var all_weight: i128 = 0, all_turns: i128 = 1
-  for at, lane in @lanes {
-    invariant 0 <= all_weight <= @lanes[..at].sum(it => it.source.weight) <= max_total_weight
-    invariant 1 <= all_turns <= all_weight * @position + 1
-    invariant all_weight == @state().standings[..at].sum(it => it.weight_at(@position))
-    invariant all_turns == @state().standings[..at].sum(it => it.turns_at(@position)) + 1
-
-    if lane.is_permitted(@position) {
-      all_weight += lane.source.weight
-      all_turns += lane.progress.turns
-    }
-  }
-
-  var furthest: Size? = none, largest: i128 = 0
-  for index, lane in @lanes {
-    invariant @state().leads_among_first(index, furthest, largest)
-
-    if not lane.is_permitted(@position) { continue }
-
-    proof is_bounded(self, index)
-    prove all_weight * @position <= max_total_weight << 56
-
-    // This is share - turns, multiplied by all_weight to keep it whole.
-    shortfall = all_turns * lane.source.weight - lane.progress.turns * all_weight
-    if furthest is none or shortfall > largest {
-      furthest = index
-      largest = shortfall
-    }
-  }
-
-  furthest
 }
 
 // Keeps each skipped source level with the one that's about to take a turn. Otherwise it would fall

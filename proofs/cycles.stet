@@ -20,16 +20,16 @@ spec fn State.is_on_course(self, cycles: Int) -> Bool {
 }
 
 // Shortfalls add up, so if none of the permitted sources is behind, they aren't behind together.
-proof fn nobody_behind(standings: [Standing], position: Int, turns: Int, weight: Int) {
+proof fn nobody_behind(state: State, standings: [Standing], turns: Int, weight: Int) {
   require every it in standings {
-    not it.is_permitted(position) or turns * it.source.weight <= it.turns * weight
+    not state.is_permitted(it) or turns * it.source.weight <= it.turns * weight
   }
 
-  claim turns * standings.sum(it => it.weight_at(position))
-    <= standings.sum(it => it.turns_at(position)) * weight
+  claim turns * standings.sum(it => state.weight_of(it))
+    <= standings.sum(it => state.turns_of(it)) * weight
 
   if standings.size > 0 {
-    nobody_behind(standings[..standings.size - 1], position, turns, weight)
+    nobody_behind(state, standings[..standings.size - 1], turns, weight)
   }
 }
 
@@ -37,9 +37,9 @@ proof fn nobody_behind(standings: [Standing], position: Int, turns: Int, weight:
 spec fn leader_among_first(state: State, count: Int) -> Int {
   require 0 <= count <= state.standings.size
   claim -1 <= result < count
-  claim result < 0 or state.standings[result].is_permitted(state.position)
+  claim result < 0 or state.is_permitted(state.standings[result])
   claim every i in 0..count {
-    not state.standings[i].is_permitted(state.position)
+    not state.is_permitted(state.standings[i])
       or (result >= 0
         and state.shortfall(state.standings[i]) <= state.shortfall(state.standings[result]))
   }
@@ -47,7 +47,7 @@ spec fn leader_among_first(state: State, count: Int) -> Int {
   if count == 0 { return -1 }
   leader = leader_among_first(state, count - 1)
   last = state.standings[count - 1]
-  if last.is_permitted(state.position)
+  if state.is_permitted(last)
       and (leader < 0 or state.shortfall(last) > state.shortfall(state.standings[leader])) {
     count - 1
   } else {
@@ -55,13 +55,33 @@ spec fn leader_among_first(state: State, count: Int) -> Int {
   }
 }
 
-proof fn permitted_are_owed_it_all(state: State, cycles: Int, count: Int) {
+proof fn owed_to_the_permitted(state: State, cycles: Int, count: Int) {
   require state.is_on_course(cycles) and 0 <= count <= state.standings.size
-  claim state.standings[..count].sum(it => it.owed(cycles))
-    == cycles * state.standings[..count].sum(it => it.weight_at(state.position))
-      - state.standings[..count].sum(it => it.turns_at(state.position))
+  claim state.standings[..count].sum(it => if state.is_permitted(it) { it.owed(cycles) } else { 0 })
+    == cycles * state.standings[..count].sum(it => state.weight_of(it))
+      - state.standings[..count].sum(it => state.turns_of(it))
 
-  if count > 0 { permitted_are_owed_it_all(state, cycles, count - 1) }
+  if count > 0 { owed_to_the_permitted(state, cycles, count - 1) }
+}
+
+// If a source that's owed a turn is waiting for a slower one, then that one is owed a turn too.
+proof fn a_permitted_source_is_owed(state: State, cycles: Int) {
+  require state.is_on_course(cycles) and state.owed(cycles) > 0
+  claim state.standings.sum(it => if state.is_permitted(it) { it.owed(cycles) } else { 0 }) > 0
+
+  prove state.is_open()
+
+  if state.standings.find_where(it => it.owed(cycles) > 0) is some(index) {
+    owed = state.standings[index]
+    prove owed.is_steady()
+    slowest_is_permitted(state, index)
+    slowest = state.standings[state.slowest_among_first(state.standings.size)]
+    prove every it in state.standings {
+      if it.is_steady() and owed.is_far_ahead_of(it, state.leeway()) { slowest.owed(cycles) > 0 }
+    } by {
+      prove it.turns + state.leeway() < cycles * it.source.weight
+    }
+  }
 }
 
 proof fn due_is_owed(state: State, cycles: Int) {
@@ -71,14 +91,13 @@ proof fn due_is_owed(state: State, cycles: Int) {
 
   weight = state.permitted_weight()
   turns = state.permitted_turns() + 1
-  permitted_are_owed_it_all(state, cycles, state.standings.size)
+  owed_to_the_permitted(state, cycles, state.standings.size)
+  a_permitted_source_is_owed(state, cycles)
   prove turns <= cycles * weight
   prove turns >= 1 and weight >= 0
   prove weight > 0
-  if every it in state.standings {
-    not it.is_permitted(state.position) or state.shortfall(it) <= 0
-  } {
-    nobody_behind(state.standings, state.position, turns, weight)
+  if every it in state.standings { not state.is_permitted(it) or state.shortfall(it) <= 0 } {
+    nobody_behind(state, state.standings, turns, weight)
     prove false
   }
 

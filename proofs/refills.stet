@@ -31,15 +31,19 @@ proof fn same_source_is_due(state: State, more: [List<Int>]) {
   }
 
   prove full.owner() == state.owner()
+  prove every i, it in state.standings { full.standings[i].is_steady() == it.is_steady() }
   prove every i, it in state.standings {
-    full.standings[i].is_permitted(state.position) == it.is_permitted(state.position)
+    full.is_far_ahead(full.standings[i]) == state.is_far_ahead(it)
   }
 
-  prove full.standings.map(it => it.weight_at(state.position))
-    == state.standings.map(it => it.weight_at(state.position))
+  prove every i, it in state.standings {
+    full.is_permitted(full.standings[i]) == state.is_permitted(it)
+  }
+
+  prove full.standings.map(it => full.weight_of(it))
+    == state.standings.map(it => state.weight_of(it))
   prove full.permitted_weight() == state.permitted_weight()
-  prove full.standings.map(it => it.turns_at(state.position))
-    == state.standings.map(it => it.turns_at(state.position))
+  prove full.standings.map(it => full.turns_of(it)) == state.standings.map(it => state.turns_of(it))
   prove full.permitted_turns() == state.permitted_turns()
   prove every i, it in state.standings { full.shortfall(full.standings[i]) == state.shortfall(it) }
   prove every i, it in state.standings {

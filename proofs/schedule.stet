@@ -9,15 +9,27 @@ spec fn Schedule.is_valid(self) -> Bool {
   }
 }
 
+spec fn Lane.is_bounded(self) -> Bool {
+  @source.weight <= max_total_weight and 0 <= @progress.turns <= max_total_weight << 56
+}
+
 proof fn is_bounded(schedule: Schedule, index: Int) {
   require schedule.is_valid() and 0 <= index < schedule.lanes.size
-  claim schedule.lanes[index].source.weight <= max_total_weight
-  claim 0 <= schedule.lanes[index].progress.turns <= max_total_weight << 56
+  claim schedule.lanes[index].is_bounded()
 }
 
 proof fn pace_is_possible(pace: Progress, weight: Size, position: Size) {
   require pace.weight > 0 and 0 <= pace.turns <= pace.weight * position
   claim 0 <= pace.turns * weight / pace.weight <= max(weight, 1) * position
+}
+
+proof fn one_item_fewer(before: Schedule, after: Schedule, due: Int) {
+  require 0 <= due < before.lanes.size and after.lanes.size == before.lanes.size
+  require every i, lane in before.lanes {
+    after.lanes[i].remaining == lane.remaining - if i == due { 1 } else { 0 }
+  }
+
+  claim 0 <= after.lanes.sum(lane => lane.remaining) < before.lanes.sum(lane => lane.remaining)
 }
 
 spec fn Lane.standing(self) -> Standing {
@@ -44,20 +56,5 @@ spec fn Schedule.follows_from(self, first: Schedule, sources: [Size]) -> Bool {
     and every source, lane in first.lanes {
       @lanes[source].source == lane.source
         and @lanes[source].remaining == lane.remaining - sources.count_of(source)
-    }
-}
-
-// Whether `leader` is the first of those furthest behind among the first `count` sources, and is
-// behind by `largest`.
-spec fn State.leads_among_first(self, count: Int, leader: Size?, largest: Int) -> Bool {
-  if count > @standings.size { return false }
-  index = leader else return every i in 0..count { not @standings[i].is_permitted(@position) }
-  index < count
-    and @standings[index].is_permitted(@position)
-    and @shortfall(@standings[index]) == largest
-    and every i in 0..count {
-      not @standings[i].is_permitted(@position)
-        or @shortfall(@standings[i]) < largest
-        or (@shortfall(@standings[i]) == largest and i >= index)
     }
 }

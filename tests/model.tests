@@ -25,6 +25,20 @@ fn Model.is_permitted(self, source: Int) -> Bool {
     and not @is_skipped(source)
     and not @history.last_items(rules.min_gap).has(source)
     and not rules.reserved.any(position => here < position <= here + rules.min_gap)
+    and not @is_far_ahead(source)
+}
+
+// Only a source with reserved positions is asked, so the model also shows that no other sits out.
+fn Model.is_far_ahead(self, source: Int) -> Bool {
+  if @sources[source].reserved.is_empty() { return false }
+
+  cycles = F64(@turns(source) - 1) / F64(@sources[source].weight)
+  for other, rules in @sources {
+    if rules.weight == 0 or rules.min_gap > 0 or @is_skipped(other) { continue }
+    if cycles >= F64(@turns(other) + @sources.size / 2) / F64(rules.weight) { return true }
+  }
+
+  false
 }
 
 // How many items a source is behind. Floats are rounded to 9 places, so that a tie is a tie.

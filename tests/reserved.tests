@@ -48,3 +48,19 @@ test "with weight 0, frequent reserved positions leave the others' ratio alone" 
   batch = Plan.new([posts, suggestions, every_third]).blend(lists_of([100, 40, 70]))
   expect pattern(batch).replace("c", "") == "abaaaba".repeat(20)
 }
+
+test "so do those of a weighted source, even if they come to more than its share" {
+  every_third = Source { ..notices, weight: 1, reserved: List.filled_by(70, i => 3 * i) }
+  batch = Plan.new([posts, suggestions, every_third]).blend(lists_of([999, 999, 999]), limit: 210)
+  expect pattern(batch).replace("c", "")[7..] == "abaaaba".repeat(19)
+}
+
+test "a source that's far ahead waits for the others, even once it has no reserved positions" {
+  pinned = Source { ..notices, weight: 1, reserved: List.filled_by(30, i => i) }
+  first = Plan.new([posts, suggestions, pinned]).blend(lists_of([999, 999, 999]), limit: 30)
+
+  unpinned = Plan.new([posts, suggestions, Source { ..pinned, reserved: [] }])
+  rest = pattern(unpinned.blend(first.leftovers, limit: 290, from: first.next))
+  expect rest.starts_with("abaaaba".repeat(28))
+  expect (rest.count("a"), rest.count("b"), rest.count("c")) == (200, 80, 10)
+}

@@ -1,0 +1,130 @@
+// Decides which source takes a position that isn't reserved.
+
+part of blend
+
+// The permitted sources share out the turns that they've had between them, and the one that's being
+// decided, in proportion to their weights. Returns the one whose own turns fall furthest short of
+// its share. A tie goes to the earliest in the plan.
+//
+// A source isn't permitted while its reserved positions have it past the lead limit. Otherwise its
+// surplus would swell the others' shares, and the heaviest of them would crowd out the rest.
+fn Schedule.furthest_behind(self) -> Size? {
+  proved require @is_valid() and @state().owner() is none
+  claim result == @state().furthest_behind()
+
+  // The limit seldom matters, and applying it every time would make a blend half as slow again.
+  (furthest, are_all_close) = @compare_shares(none)
+  if are_all_close { furthest } else { @compare_shares(@lead_limit()).0 }
+}
+
+// Returns the source that's furthest behind among those within the limit, and whether they're all
+// so close to their shares that none can be far ahead of another.
+inline fn Schedule.compare_shares(self, limit: Cycles?) -> (Size?, Bool) {
+  spec is_right = @is_lead_limit(limit)
+
+  proved require @is_valid() and @state().owner() is none and fits(limit)
+  claim if is_right { result.0 == @state().furthest_behind() }
+  claim if limit is none and result.1 { is_right }
+
+  var all_weight = 0, all_turns: i128 = 1
+  for at, lane in @lanes {
+    invariant 0 <= all_weight <= @lanes[..at].sum(it => it.source.weight) <= max_total_weight
+    invariant 1 <= all_turns <= all_weight * @position + 1
+    invariant if is_right {
+      all_weight == @state().standings[..at].sum(it => @state().weight_of(it))
+        and all_turns == @state().standings[..at].sum(it => @state().turns_of(it)) + 1
+    }
+
+    proof is_bounded(self, at)
+    if lane.competes(@position, limit) {
+      all_weight += lane.source.weight
+      all_turns += lane.progress.turns
+    }
+  }
+
+  leeway = i128(all_weight) * @leeway()
+  var furthest: Size? = none, largest: i128 = 0, are_all_close = true
+  for index, lane in @lanes {
+    invariant if is_right { @state().leads_among_first(index, furthest, largest) }
+    invariant every i in 0..index {
+      it = @lanes[i].standing()
+      if are_all_close and it.competes(@position, limit) {
+        @state().is_close(it, all_turns - 1, all_weight)
+      }
+    }
+
+    proof is_bounded(self, index)
+    if not lane.competes(@position, limit) { continue }
+
+    prove all_weight * @position <= max_total_weight << 56
+
+    // This is share - turns, multiplied by all_weight to keep it whole.
+    shortfall = all_turns * lane.source.weight - lane.progress.turns * all_weight
+    if furthest is none or shortfall > largest {
+      furthest = index
+      largest = shortfall
+    }
+
+    shortfall_so_far = shortfall - lane.source.weight
+    if not (-all_weight < shortfall_so_far <= leeway) { are_all_close = false }
+  }
+
+  prove if limit is none and are_all_close { is_right } by {
+    none_is_far_ahead(@state(), all_turns - 1, all_weight)
+  }
+
+  (furthest, are_all_close)
+}
+
+fn Lane.competes(self, position: Size, limit: Cycles?) -> Bool {
+  proved require @is_free_at(position) and @is_bounded() and fits(limit)
+  claim result == @standing().competes(position, limit)
+
+  @is_ready(position)
+    and (limit is not some(most)
+      or (@progress.turns - 1) * most.weight < most.turns * @source.weight)
+}
+
+// Whether this source's own rules let it compete for a position that isn't reserved. An empty one
+// that isn't skipped still competes, so that the batch stops at its turn.
+fn Lane.is_ready(self, position: Size) -> Bool {
+  proved require @is_free_at(position)
+  claim result == @standing().is_ready(position)
+
+  @source.weight > 0
+    and not @is_skipped()
+    and (@source.min_gap == 0
+      or (@source.is_spaced(@progress.last_position, position)
+        and @source.is_spaced(position, @source.next_reserved(position))))
+}
+
+// A number of cycles, as the fraction turns / weight.
+data Cycles { turns: i128, weight: Size }
+
+// How many turns a source may trail by before the others wait for it. This is enough that weights
+// alone never make them wait.
+fn Schedule.leeway(self) -> Size { @lanes.size / 2 }
+
+// Returns where the slowest source would be if it were given its leeway. Nobody waits for one
+// that's skipped or has a gap, since it may never catch up.
+fn Schedule.lead_limit(self) -> Cycles? {
+  proved require @is_valid()
+  claim fits(result) and @is_lead_limit(result)
+
+  var limit: Cycles? = none
+  for index, lane in @lanes {
+    invariant fits(limit) and @state().limits_lead_among_first(index, limit)
+
+    if lane.source.weight == 0 or lane.source.min_gap > 0 or lane.is_skipped() { continue }
+
+    proof is_bounded(self, index)
+    own = Cycles { turns: lane.progress.turns + @leeway(), weight: lane.source.weight }
+    proof lower_limit_is_passed_first(@state(), own, limit else own)
+    proof lower_limit_is_passed_first(@state(), limit else own, own)
+    if limit is not some(lowest) or own.turns * lowest.weight < lowest.turns * own.weight {
+      limit = own
+    }
+  }
+
+  limit
+}

@@ -1,0 +1,138 @@
+// Ties the search in parts/shares.stet to the rule, which compares every pair of sources.
+
+part of blend
+
+// Whether `leader` is the first of those furthest behind among the first `count` sources, and is
+// behind by `largest`.
+spec fn State.leads_among_first(self, count: Int, leader: Size?, largest: Int) -> Bool {
+  if count > @standings.size { return false }
+  index = leader else return every i in 0..count { not @is_permitted(@standings[i]) }
+  index < count
+    and @is_permitted(@standings[index])
+    and @shortfall(@standings[index]) == largest
+    and every i in 0..count {
+      not @is_permitted(@standings[i])
+        or @shortfall(@standings[i]) < largest
+        or (@shortfall(@standings[i]) == largest and i >= index)
+    }
+}
+
+// Whether the position isn't this source's own, and comes after its latest item.
+spec fn Lane.is_free_at(self, position: Int) -> Bool {
+  @source.is_valid()
+    and not @standing().owns(position)
+    and (@progress.last_position is not some(last) or last < position)
+}
+
+// Whether comparing turns with this limit stays within 128 bits.
+spec fn fits(limit: Cycles?) -> Bool {
+  limit is not some(it)
+    or (0 <= it.turns <= (max_total_weight + 1) << 56 and 0 < it.weight <= max_total_weight)
+}
+
+spec fn Standing.is_past(self, limit: Cycles?) -> Bool {
+  limit is some(most) and (@turns - 1) * most.weight >= most.turns * @source.weight
+}
+
+spec fn Standing.competes(self, position: Int, limit: Cycles?) -> Bool {
+  @is_ready(position) and not @is_past(limit)
+}
+
+// Whether the sources that compete under this limit are just those that the rule permits.
+spec fn Schedule.is_lead_limit(self, limit: Cycles?) -> Bool {
+  every it in @state().standings { it.competes(@position, limit) == @state().is_permitted(it) }
+}
+
+// Whether being past `limit` is the same as being far ahead of one of the first `count` sources.
+spec fn State.limits_lead_among_first(self, count: Int, limit: Cycles?) -> Bool {
+  count <= @standings.size and every it in @standings {
+    it.is_past(limit) == any i in 0..count {
+      @standings[i].is_steady() and it.is_far_ahead_of(@standings[i], @leeway())
+    }
+  }
+}
+
+proof fn lower_limit_is_passed_first(state: State, low: Cycles, high: Cycles) {
+  require high.weight > 0
+  claim if low.turns * high.weight <= high.turns * low.weight {
+    every it in state.standings { it.is_past(low) or not it.is_past(high) }
+  }
+}
+
+// Whether the position is nobody's, and comes after every source's latest item.
+spec fn State.is_open(self) -> Bool {
+  @owner() is none
+    and every it in @standings { it.last_position is not some(last) or last < @position }
+}
+
+proof fn steady_are_ready(state: State) {
+  require state.is_open()
+  claim every it in state.standings {
+    if it.is_steady() { it.is_ready(state.position) }
+  }
+}
+
+spec fn State.is_close(self, standing: Standing, turns: Int, weight: Int) -> Bool {
+  -weight < turns * standing.source.weight - standing.turns * weight <= weight * @leeway()
+}
+
+// To be far ahead of another, a source has to be a turn over its share, or else that one has to be
+// more than its leeway under.
+proof fn none_is_far_ahead(state: State, turns: Int, weight: Int) {
+  require state.is_open() and weight >= 0
+  require every it in state.standings {
+    if it.is_ready(state.position) { state.is_close(it, turns, weight) }
+  }
+
+  claim every it in state.standings { state.is_permitted(it) == it.is_ready(state.position) }
+
+  steady_are_ready(state)
+  prove every it in state.standings {
+    every other in state.standings {
+      if it.is_ready(state.position) and other.is_ready(state.position) {
+        not it.is_far_ahead_of(other, state.leeway())
+      }
+    }
+  }
+}
+
+spec fn State.is_slower(self, a: Standing, b: Standing) -> Bool {
+  (a.turns + @leeway()) * b.source.weight < (b.turns + @leeway()) * a.source.weight
+}
+
+// One of the slowest steady sources among the first `count`, or -1 if none of them is steady.
+spec fn State.slowest_among_first(self, count: Int) -> Int {
+  require 0 <= count <= @standings.size
+  claim -1 <= result < count
+  claim result < 0 or @standings[result].is_steady()
+  claim every i in 0..count {
+    if @standings[i].is_steady() {
+      result >= 0 and not @is_slower(@standings[i], @standings[result])
+    }
+  }
+
+  if count == 0 { return -1 }
+  slowest = @slowest_among_first(count - 1)
+  last = @standings[count - 1]
+  if last.is_steady() and (slowest < 0 or @is_slower(last, @standings[slowest])) {
+    count - 1
+  } else {
+    slowest
+  }
+}
+
+// Whoever waits for a steady source, there's one at least as slow that isn't waiting.
+proof fn slowest_is_permitted(state: State, steady: Int) {
+  spec slowest = state.slowest_among_first(state.standings.size)
+
+  require state.is_open() and 0 <= steady < state.standings.size
+  require state.standings[steady].is_steady()
+
+  claim slowest >= 0 and state.is_permitted(state.standings[slowest])
+
+  prove every it in state.standings {
+    if it.is_steady() {
+      not state.standings[slowest].is_far_ahead_of(it, state.leeway())
+    }
+  }
+}

@@ -1,0 +1,135 @@
+// Checks that no source floods the blend or is starved, whatever the others do. These tests only
+// count what came out, and know nothing of turns or of how they're forfeited.
+
+import blend { Plan, Source }
+import ./drawing { Cramped, Drawn, Many, Some, sources_of, widened }
+import ./helpers { lists_of, pattern }
+
+// A call with new lists. A source whose size is none has more items than the page can use.
+data Page { limit: Many, sizes: [Some?; 6] }
+
+// One position of a blend, and which sources had no items left when it was filled.
+data Filled { source: Size, is_empty: List<Bool> }
+
+fn run(sources: [Source], pages: [Page]) -> List<Filled> {
+  plan = Plan.new(sources)
+  var cursor = plan.start(), history = List<Filled>()
+  for page in pages {
+    var sizes = List.filled_by(sources.size, i => Size(page.sizes[i] else page.limit))
+    batch = plan.blend(sizes.map(size => List.filled(size, 0)), page.limit, from: cursor)
+    for source in batch.sources {
+      history.push(Filled { source, is_empty: sizes.map(size => size == 0) })
+      sizes[source] -= 1
+    }
+
+    cursor = batch.next
+  }
+
+  history
+}
+
+// The bound in README.md, for every stretch in which `b` isn't skipped: with a few items taken off
+// a's count and added to b's, `a` is under their ratio. Its reserved positions aren't counted.
+fn check_pair(sources: [Source], history: [Filled], a: Size, b: Size) {
+  (weight_a, weight_b) = (sources[a].weight, sources[b].weight)
+  slack = 1 + sources.size / 2
+
+  // The most that count_a * weight_b - count_b * weight_a is, in a stretch that ends here.
+  var excess = 0
+  for position, it in history {
+    if it.source == a and not sources[a].reserved.has(position) { excess += weight_b }
+    if it.source == b { excess = max(excess - weight_a, 0) }
+    if it.is_empty[b] and sources[b].when_empty == :skip { excess = 0 }
+    expect excess < slack * (weight_a + weight_b)
+  }
+}
+
+// A spaced source may catch up on what its gap cost it, but not on what it missed while it was
+// skipped. So its stretches begin where `b` had an item during that time.
+fn check_spaced_pair(sources: [Source], history: [Filled], a: Size, b: Size) {
+  (weight_a, weight_b) = (sources[a].weight, sources[b].weight)
+  slack = 1 + sources.size / 2
+
+  var excess = 0, is_in_stretch = false
+  for position, it in history {
+    if it.source == a and not sources[a].reserved.has(position) { excess += weight_b }
+    if it.source == b { excess -= weight_a }
+    if it.is_empty[b] and sources[b].when_empty == :skip { is_in_stretch = false }
+    if it.source == b and it.is_empty[a] and sources[a].when_empty == :skip {
+      excess = 0
+      is_in_stretch = true
+    }
+
+    if is_in_stretch { expect excess < slack * (weight_a + weight_b) }
+  }
+}
+
+fn check_ratios(sources: [Source], pages: [Page]) {
+  history = run(sources, pages)
+  for b, plain in sources {
+    if plain.weight == 0 or plain.min_gap > 0 or not plain.reserved.is_empty() { continue }
+    for a, other in sources {
+      if a == b { continue }
+      if other.min_gap == 0 {
+        check_pair(sources, history, a, b)
+      } else {
+        check_spaced_pair(sources, history, a, b)
+      }
+    }
+  }
+}
+
+test "small plans keep their ratios as lists come and go" (
+  drawn: List<Cramped>,
+  owners: List<Some>,
+  pages: List<Page>,
+) {
+  check_ratios(sources_of(drawn.first_items(5).map(widened), owners), pages.first_items(8))
+}
+
+const posts = Source { weight: 80, when_empty: :skip }
+const suggestions = Source { weight: 15, when_empty: :skip }
+const promotions = Source { weight: 5, when_empty: :skip }
+const plenty = Page { limit: 100, sizes: [none; 6] }
+
+// A few items from every source, then pages on which one has none, and then its refill.
+fn drought(source: Size, start: Many, page_count: Size) -> List<Page> {
+  var dry = plenty
+  dry.sizes[source] = 0
+  List.filled(1, Page { ..plenty, limit: start }) + List.filled(page_count, dry) + [plenty, plenty]
+}
+
+// Two of the sources have no placement rules, so that there's always a ratio to check.
+test "large plans keep their ratios through a drought, and as lists come and go" (
+  weights: (Many, Many),
+  drawn: List<Drawn>,
+  dry: Size,
+  start: Many,
+  pages: List<Page>,
+) {
+  var sources = sources_of(drawn.first_items(4), [])
+  sources.insert(0, Source { ..posts, weight: weights.0 + 1 })
+  sources.push(Source { ..posts, weight: weights.1 + 1 })
+  check_ratios(sources, drought(dry % sources.size, start, 3) + pages.first_items(4))
+}
+
+test "a feed of 80, 15 and 5 keeps its ratios through a long drought" {
+  placed = each(
+    promotions,
+    Source { ..promotions, min_gap: 40 },
+    Source { ..promotions, reserved: List.filled_by(800, i => 3 * i + 2) },
+  )
+
+  check_ratios([posts, suggestions, placed], drought(each(0..3), each(0, 7, 13), 20))
+}
+
+test "posts don't flood back in a feed whose promotions have reserved more than their share" {
+  every_tenth = Source { ..promotions, weight: 1, reserved: List.filled_by(110, i => 10 * i + 2) }
+  plan = Plan.new([posts, suggestions, every_tenth])
+  dry = plan.blend(lists_of([0, 1000, 1000]), limit: 1000)
+  page = pattern(plan.blend(lists_of([100, 100, 100]), limit: 100, from: dry.next))
+
+  // Sharing 90 positions by 80 to 15 gives 75.8 and 14.2, and a suggestion has only just been
+  // shown.
+  expect (page.count("a"), page.count("b"), page.count("c")) == (77, 13, 10)
+}
