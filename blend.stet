@@ -7,8 +7,10 @@ must not panic
 
 import json { Json }
 
-part parts/plan, parts/cursor, parts/schedule, parts/shares, parts/rules, parts/laws
-part proofs/schedule, proofs/shares, proofs/placement, proofs/batches, proofs/refills, proofs/cycles
+part parts/plan, parts/cursor, parts/schedule, parts/shares
+part parts/rules, parts/laws, parts/ratio_laws
+part proofs/schedule, proofs/shares, proofs/placement, proofs/batches, proofs/refills
+part proofs/cycles, proofs/ratios
 
 // A source is named by its index in the plan, which is also the index of its list.
 pub data Batch<T: Owned> {

@@ -33,6 +33,19 @@ proof fn nobody_behind(state: State, standings: [Standing], turns: Int, weight: 
   }
 }
 
+proof fn furthest_is_behind(state: State, due: Int) {
+  require 0 <= due < state.standings.size and state.is_furthest_behind(state.standings[due])
+  claim state.shortfall(state.standings[due]) > 0
+
+  weight = state.permitted_weight()
+  turns = state.permitted_turns() + 1
+  prove weight >= state.weight_of(state.standings[due]) > 0
+  if every it in state.standings { not state.is_permitted(it) or state.shortfall(it) <= 0 } {
+    nobody_behind(state, state.standings, turns, weight)
+    prove false
+  }
+}
+
 // One of the first `count` sources that's furthest behind, or -1 if none of them is permitted.
 spec fn leader_among_first(state: State, count: Int) -> Int {
   require 0 <= count <= state.standings.size
@@ -96,16 +109,11 @@ proof fn due_is_owed(state: State, cycles: Int) {
   prove turns <= cycles * weight
   prove turns >= 1 and weight >= 0
   prove weight > 0
-  if every it in state.standings { not state.is_permitted(it) or state.shortfall(it) <= 0 } {
-    nobody_behind(state, state.standings, turns, weight)
-    prove false
-  }
-
   leader = leader_among_first(state, state.standings.size)
   prove state.is_furthest_behind(state.standings[leader])
   if state.furthest_behind() is some(due) {
     chosen = state.standings[due]
-    prove state.shortfall(chosen) > 0
+    furthest_is_behind(state, due)
     prove chosen.turns * weight < cycles * weight * chosen.source.weight
     prove chosen.turns < cycles * chosen.source.weight
   }
