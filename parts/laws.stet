@@ -135,7 +135,6 @@ pub proof fn refills_match_blending_once(
       once,
       whole_limit,
     )
-    dealt_from_longer_lists(lists, more, whole, first, refilled)
     dealing_joins(whole, Batch { ..first, leftovers: refilled }, second, once)
     cursors_match(plan, once, second)
   }
@@ -171,7 +170,6 @@ pub proof fn cycles_are_exact(plan: Plan, lists: List<List<Int>>, cycles: Size) 
     owed_at_the_start(plan, lists, cycles)
     owed_after(first, cycles, batch.sources, min(size, batch.sources.size))
     if batch.sources.size < size { one_less_owed(first.after(batch.sources.size), cycles) }
-    prove batch.sources.size >= size
     prove every it in first.after(size).standings { it.owed(cycles) == 0 }
   }
 }

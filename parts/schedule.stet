@@ -94,7 +94,6 @@ fn Schedule.advance(edit self, chosen: Size) {
   proved require @is_valid() and @position < 1 << 56
   proved require chosen < @lanes.size and @lanes[chosen].remaining > 0
 
-  proof is_bounded(self, chosen)
   edit lane = @lanes[chosen]
   lane.remaining -= 1
   lane.progress.turns += 1

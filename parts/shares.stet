@@ -35,7 +35,6 @@ inline fn Schedule.compare_shares(self, limit: Cycles?) -> (Size?, Bool) {
         and all_turns == @state().standings[..at].sum(it => @state().turns_of(it)) + 1
     }
 
-    proof is_bounded(self, at)
     if lane.competes(@position, limit) {
       all_weight += lane.source.weight
       all_turns += lane.progress.turns
@@ -46,17 +45,8 @@ inline fn Schedule.compare_shares(self, limit: Cycles?) -> (Size?, Bool) {
   var furthest: Size? = none, largest: i128 = 0, are_all_close = true
   for index, lane in @lanes {
     invariant if is_right { @state().leads_among_first(index, furthest, largest) }
-    invariant every i in 0..index {
-      it = @lanes[i].standing()
-      if are_all_close and it.competes(@position, limit) {
-        @state().is_close(it, all_turns - 1, all_weight)
-      }
-    }
 
-    proof is_bounded(self, index)
     if not lane.competes(@position, limit) { continue }
-
-    prove all_weight * @position <= max_total_weight << 56
 
     // This is share - turns, multiplied by all_weight to keep it whole.
     shortfall = all_turns * lane.source.weight - lane.progress.turns * all_weight
@@ -117,10 +107,7 @@ fn Schedule.lead_limit(self) -> Cycles? {
 
     if lane.source.weight == 0 or lane.source.min_gap > 0 or lane.is_skipped() { continue }
 
-    proof is_bounded(self, index)
     own = Cycles { turns: lane.progress.turns + @leeway(), weight: lane.source.weight }
-    proof lower_limit_is_passed_first(@state(), own, limit else own)
-    proof lower_limit_is_passed_first(@state(), limit else own, own)
     if limit is not some(lowest) or own.turns * lowest.weight < lowest.turns * own.weight {
       limit = own
     }

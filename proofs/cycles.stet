@@ -39,10 +39,8 @@ proof fn furthest_is_behind(state: State, due: Int) {
 
   weight = state.permitted_weight()
   turns = state.permitted_turns() + 1
-  prove weight >= state.weight_of(state.standings[due]) > 0
   if every it in state.standings { not state.is_permitted(it) or state.shortfall(it) <= 0 } {
     nobody_behind(state, state.standings, turns, weight)
-    prove false
   }
 }
 
@@ -86,7 +84,6 @@ proof fn a_permitted_source_is_owed(state: State, cycles: Int) {
 
   if state.standings.find_where(it => it.owed(cycles) > 0) is some(index) {
     owed = state.standings[index]
-    prove owed.is_steady()
     slowest_is_permitted(state, index)
     slowest = state.standings[state.slowest_among_first(state.standings.size)]
     prove every it in state.standings {

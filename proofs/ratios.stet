@@ -34,7 +34,7 @@ spec fn Standing.trails(self, pace: Standing, leeway: Int) -> Bool {
   (@turns + leeway) * pace.source.weight <= pace.turns * @source.weight
 }
 
-// For fractions, if a / b <= c / d <= e / f then a / b <= e / f, and the same with a < in each.
+// For fractions, if a / b <= c / d <= e / f then a / b <= e / f, strictly so if either step is.
 proof fn fractions_are_ordered(a: Int, b: Int, c: Int, d: Int, e: Int, f: Int) {
   require b > 0 and d > 0 and f > 0 and a * d <= c * b and c * f <= e * d
   claim a * f <= e * b
@@ -53,24 +53,12 @@ proof fn no_permitted_source_trails(state: State, due: Int, slow: Int) {
   claim not other.trails(pace, leeway)
 
   if other.trails(pace, leeway) {
-    prove every it in state.standings {
-      if state.is_permitted(it) { it.lead_over(pace) <= pace.source.weight }
-    } by {
-      fractions_are_ordered(
-        it.turns - 1,
-        it.source.weight,
-        other.turns + leeway,
-        other.source.weight,
-        pace.turns,
-        pace.source.weight,
-      )
-    }
-
     leads_add_up(state, due, slow, state.standings.size)
-    prove state.shortfall(pace) <= (state.standings.size - 1 - leeway) * pace.source.weight
-    prove state.shortfall(pace) <= leeway * pace.source.weight
     furthest_is_behind(state, due)
-    prove state.permitted_weight() >= state.weight_of(pace)
+
+    // `other` is a leeway behind `pace`, and the rest are at most a turn ahead each. They number
+    // fewer than twice the leeway, which is why it's half the number of sources.
+    prove state.shortfall(pace) <= leeway * pace.source.weight
     trailer_is_further_behind(
       pace,
       other,
@@ -95,11 +83,6 @@ proof fn trailer_is_further_behind(
   require 0 < pace.source.weight <= weight and 0 < shortfall <= leeway * pace.source.weight
 
   claim other_shortfall > shortfall
-
-  prove other_shortfall * pace.source.weight
-    == shortfall * other.source.weight + weight * pace.lead_over(other)
-  prove pace.lead_over(other) >= shortfall
-  prove weight * pace.lead_over(other) >= pace.source.weight * shortfall
 }
 
 proof fn no_steady_source_trails(state: State, due: Int, steady: Int) {
@@ -112,23 +95,13 @@ proof fn no_steady_source_trails(state: State, due: Int, steady: Int) {
 
   claim not other.trails(pace, leeway)
 
-  index = state.slowest_among_first(state.standings.size)
+  // `other` may be waiting, but if it trails then so does the slowest source, which never waits.
   slowest_is_permitted(state, steady)
+  index = state.slowest_among_first(state.standings.size)
   no_permitted_source_trails(state, due, index)
-  if other.trails(pace, leeway) {
-    slowest = state.standings[index]
-    fractions_are_ordered(
-      slowest.turns + leeway,
-      slowest.source.weight,
-      other.turns + leeway,
-      other.source.weight,
-      pace.turns,
-      pace.source.weight,
-    )
-  }
 }
 
-// No source has fewer than no turns, or an item in the future.
+// No source has negative turns, or an item in the future.
 spec fn State.is_possible(self) -> Bool {
   every it in @standings {
     it.turns >= 0 and (it.last_position is not some(last) or last < @position)
@@ -164,10 +137,8 @@ proof fn still_in_reach(state: State, a: Int, b: Int) {
   (old_a, old_b) = (state.standings[a], state.standings[b])
   (new_a, new_b) = (state.next().standings[a], state.next().standings[b])
   prove new_a.source == old_a.source and new_b.source == old_b.source and new_b.turns >= old_b.turns
-  prove not old_a.is_far_ahead_of(new_b, leeway)
   if state.owner() is none and state.furthest_behind() is some(due) {
     pace = state.standings[due]
-    leveling_rounds_down(old_a, pace)
     leveling_rounds_down(old_b, pace)
     if not old_b.is_skipped() { no_steady_source_trails(state, due, b) }
     prove not new_b.trails(pace, leeway)
@@ -181,8 +152,6 @@ proof fn still_in_reach(state: State, a: Int, b: Int) {
         new_b.source.weight,
       )
     }
-  } else {
-    prove new_a.turns == old_a.turns
   }
 }
 

@@ -26,25 +26,14 @@ proof fn same_source_is_due(state: State, more: [List<Int>]) {
   claim full.owner() == state.owner() and full.due() == state.due()
 
   prove every i, it in state.standings { full.standings[i].is_skipped() == it.is_skipped() }
-  prove every i, it in state.standings {
-    full.standings[i].owns(state.position) == it.owns(state.position)
-  }
-
   prove full.owner() == state.owner()
-  prove every i, it in state.standings { full.standings[i].is_steady() == it.is_steady() }
-  prove every i, it in state.standings {
-    full.is_far_ahead(full.standings[i]) == state.is_far_ahead(it)
-  }
-
   prove every i, it in state.standings {
     full.is_permitted(full.standings[i]) == state.is_permitted(it)
   }
 
   prove full.standings.map(it => full.weight_of(it))
     == state.standings.map(it => state.weight_of(it))
-  prove full.permitted_weight() == state.permitted_weight()
   prove full.standings.map(it => full.turns_of(it)) == state.standings.map(it => state.turns_of(it))
-  prove full.permitted_turns() == state.permitted_turns()
   prove every i, it in state.standings { full.shortfall(full.standings[i]) == state.shortfall(it) }
   prove every i, it in state.standings {
     full.is_furthest_behind(full.standings[i]) == state.is_furthest_behind(it)
@@ -68,7 +57,6 @@ proof fn same_picks(first: State, more: [List<Int>], sources: [Size], count: Int
   claim first.topped_up(more).picks(sources[..count])
 
   if count > 0 {
-    prove first.after(count - 1).can_wait_for(more)
     same_picks(first, more, sources, count - 1)
     same_next_state(first.after(count - 1), more)
   }
@@ -99,14 +87,6 @@ proof fn refilled_picks_join(
 
   same_picks(start, more, first, first.size)
   picks_join(full, first, second.sources)
-  picks_are_unique(
-    full,
-    whole_limit,
-    once.sources,
-    once.ending,
-    first + second.sources,
-    second.ending,
-  )
 }
 
 proof fn refill_tops_up(
@@ -118,16 +98,4 @@ proof fn refill_tops_up(
 ) {
   require are_joined(lists, more, joined)
   claim plan.state(cursor, joined) == plan.state(cursor, lists).topped_up(more)
-}
-
-proof fn dealt_from_longer_lists(
-  lists: [List<Int>],
-  more: [List<Int>],
-  whole: [List<Int>],
-  batch: Batch<Int>,
-  refilled: [List<Int>],
-) {
-  require is_dealt(lists, batch.sources, batch.items, batch.leftovers)
-  require are_joined(lists, more, whole) and are_joined(batch.leftovers, more, refilled)
-  claim is_dealt(whole, batch.sources, batch.items, refilled)
 }

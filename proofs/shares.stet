@@ -52,24 +52,10 @@ spec fn State.limits_lead_among_first(self, count: Int, limit: Cycles?) -> Bool 
   }
 }
 
-proof fn lower_limit_is_passed_first(state: State, low: Cycles, high: Cycles) {
-  require high.weight > 0
-  claim if low.turns * high.weight <= high.turns * low.weight {
-    every it in state.standings { it.is_past(low) or not it.is_past(high) }
-  }
-}
-
 // Whether the position is nobody's, and comes after every source's latest item.
 spec fn State.is_open(self) -> Bool {
   @owner() is none
     and every it in @standings { it.last_position is not some(last) or last < @position }
-}
-
-proof fn steady_are_ready(state: State) {
-  require state.is_open()
-  claim every it in state.standings {
-    if it.is_steady() { it.is_ready(state.position) }
-  }
 }
 
 spec fn State.is_close(self, standing: Standing, turns: Int, weight: Int) -> Bool {
@@ -85,15 +71,6 @@ proof fn none_is_far_ahead(state: State, turns: Int, weight: Int) {
   }
 
   claim every it in state.standings { state.is_permitted(it) == it.is_ready(state.position) }
-
-  steady_are_ready(state)
-  prove every it in state.standings {
-    every other in state.standings {
-      if it.is_ready(state.position) and other.is_ready(state.position) {
-        not it.is_far_ahead_of(other, state.leeway())
-      }
-    }
-  }
 }
 
 spec fn State.is_slower(self, a: Standing, b: Standing) -> Bool {
@@ -129,10 +106,4 @@ proof fn slowest_is_permitted(state: State, steady: Int) {
   require state.standings[steady].is_steady()
 
   claim slowest >= 0 and state.is_permitted(state.standings[slowest])
-
-  prove every it in state.standings {
-    if it.is_steady() {
-      not state.standings[slowest].is_far_ahead_of(it, state.leeway())
-    }
-  }
 }
