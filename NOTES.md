@@ -26,8 +26,8 @@
    without saying why.
 7. Blending in several batches gives the same list as blending once, and so does refilling a
    `:stop` source that ran out.
-8. A refilled `:skip` source doesn't flood the blend, and the others keep their ratio whatever one
-   source does. README.md gives the bound.
+8. A refilled `:skip` source doesn't flood the blend, and sources without placement rules keep their
+   ratio whatever the others do. README.md gives the bound.
 9. A plan goes on from its own cursors, saved or not, and never from those of other weights or gaps.
 
 ## Other rules

@@ -59,6 +59,15 @@ A batch takes time in proportion to its size times the number of sources, plus t
 lists. Two million items from four sources take about 0.2 s. For small pages, pass in a few pages'
 worth of each list and not millions of items.
 
+## How closely a ratio is kept
+Take two sources `a` and `b` that have weights and no placement rules. The others can have any
+rules. In every stretch of the blend in which `b` isn't skipped, across any batches and refills:
+
+    (a's items - slack) / a's weight  <  (b's items + slack) / b's weight
+
+`slack` is 1 plus half the number of sources, rounded down. So with weights of 80, 15 and 5, no more
+than 12 posts come without a suggestion, however long the posts were skipped before their refill.
+
 ## Two things to watch for
 - **Items are never compared.** If one can be in two lists, drop the repeats before you blend, and
   keep `seen` for any items that you add later:
@@ -71,22 +80,44 @@ worth of each list and not millions of items.
 
 ## What's proved
 These hold for every plan and for lists of any length. They're checked with Int items, and the
-first with Text too. The claims are on `Plan.new` and `Plan.blend`, and in parts/laws.stet.
+first with Text too. The claims are on `Plan.new` and `Plan.blend`, and in parts/laws.stet and
+parts/ratio_laws.stet.
 - Every source keeps its order, and each entry of each list is either in the batch once, marked
   with its source, or in the leftovers.
 - A position that isn't reserved goes to the permitted source that's furthest behind its share,
-  as parts/rules.stet defines those words. A batch ends exactly when its `ending` says.
+  as parts/rules.stet defines those words. A batch ends exactly when its `ending` says, and never
+  with `:none_permitted` while a source with a weight and no gap has items.
 - Without placement rules, and while the lists last, each full cycle from the start holds exactly
   the weighted counts.
 - A reserved position goes to its source, unless that has run out and its policy is `:skip`.
-- No two items of a source are closer than its gap, over any number of batches by one plan, with or
-  without refills.
+- No two items of a source are closer than its gap, with or without refills.
 - Blending the leftovers from the cursor gives the same items, sources, leftovers and cursor as
   blending once.
-- A plan is refused only for the reasons above, or for too much weight. It accepts its own cursors
-  for the first 2^55 positions.
+- Appending to the leftovers is the same as having had those items all along, for a `:stop` source
+  even if it ran out, and for a `:skip` source that still had an item left.
+- Two sources without placement rules keep their ratio within the bound above. So one that's
+  refilled doesn't crowd out the other, and they keep their ratio while a third is skipped, held
+  back or in many reserved positions.
+- A plan is refused exactly for the reasons above, or for too much weight.
+- A plan accepts its own cursors for the first 2^55 positions, and none from a plan with other
+  weights or gaps. It refuses just those that are past that position or break `Cursor.suits` in
+  parts/rules.stet, which shares no code with the check.
+- Every cursor reads back from its JSON unchanged.
 - A blend always ends, and never panics or overflows, even from a forged cursor.
 
-It's only tested that a refilled `:skip` source doesn't flood the blend, and that the others keep
-their ratio while one is skipped or held back. The tests also compare generated plans, batches and
-refills with a slow model.
+The laws about gaps and ratios are proved at the start and for one more batch. So they cover any
+number of batches by one plan, but not a cursor that was edited or a plan that changed on the way.
+No proof covers running out of memory.
+
+## What's only tested
+- A refilled `:skip` source that has placement rules of its own doesn't flood the blend. As `a`, it
+  keeps the bound above, not counting its reserved positions. If it has a gap, that's for stretches
+  that begin after an item of `b` that came while it was skipped. No bound is stated or tested for a
+  `b` that has placement rules.
+- Only reserved positions put a source so far ahead that it has to wait for the others.
+- Which error a refusal gives, the numbers in it and its text.
+- The layout of a cursor's JSON.
+- That two million items are blended. The times above were measured by hand.
+
+The tests also compare generated plans, batches and refills with a slow model, for up to six sources
+with weights and gaps up to 100.
