@@ -2,8 +2,9 @@
 
 part of blend
 
-// One source while a batch is being scheduled.
-type Lane { source: Source, progress: Progress, remaining: Size }
+// One source while a batch is being scheduled. Its rules are borrowed from the plan, which may
+// reserve far more positions than a batch has.
+type Lane { source: read Source, progress: Progress, remaining: Size }
 
 type Schedule { position: Size, lanes: List<Lane> }
 

@@ -43,7 +43,10 @@ fn Feed.time_for_pages(self) -> Duration {
   var cursor = cursor_at(plan, @first_position), best = 1h
   for _ in 0..20 {
     started = Clock.monotonic()
-    for _ in 0..50 { cursor = plan.blend(lists, limit: 20, from: cursor).next }
+    for _ in 0..50 {
+      cursor = plan.blend(copy lists, limit: 20, from: cursor).next
+    }
+
     best = min(best, Clock.monotonic() - started)
   }
 
