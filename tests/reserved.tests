@@ -55,6 +55,15 @@ test "so do those of a weighted source, even if they come to more than its share
   expect pattern(batch).replace("c", "")[7..] == "abaaaba".repeat(19)
 }
 
+test "sources that all have gaps keep their ratio beside one that reserves more than its share" {
+  news = Source { weight: 10, when_empty: :skip, min_gap: 1 }
+  promotions = Source { weight: 1, when_empty: :skip, min_gap: 5 }
+  every_fourth = Source { ..notices, weight: 1, reserved: List.filled_by(210, i => 4 * i + 2) }
+  plan = Plan.new([news, news, promotions, every_fourth])
+  all = pattern(plan.blend(lists_of([999; 4]), limit: 840))
+  expect (all.count("a"), all.count("b"), all.count("c"), all.count("d")) == (300, 300, 30, 210)
+}
+
 test "a source that's far ahead waits for the others, even once it has no reserved positions" {
   pinned = Source { ..notices, weight: 1, reserved: List.filled_by(30, i => i) }
   first = Plan.new([posts, suggestions, pinned]).blend(lists_of([999, 999, 999]), limit: 30)
