@@ -1,0 +1,62 @@
+// Checks that no source is left waiting while the others run ahead of it, whatever rules it has.
+// These tests only count what came out, from lists that never run out.
+
+import blend { Plan, Source }
+import ./drawing { Cramped, Drawn, Few, Many, Slots, Some, sources_of, widened }
+
+const blend_size = 300
+
+// Whether an item at this position would keep the source's gap.
+fn is_free_to_go(source: Source, last: Size?, position: Size) -> Bool {
+  source.weight > 0
+    and (last is not some(latest) or position - latest > source.min_gap)
+    and not source.reserved.any(it => position < it <= position + source.min_gap)
+}
+
+// A source that's free to go isn't passed over for one that's well ahead of it. The exception is
+// one that's catching up with a third source, whose lead doesn't come from reserved positions.
+fn check_waiting(sources: [Source]) {
+  lists = List.filled(sources.size, List.filled(blend_size, 0))
+  var counts = List.filled(sources.size, 0), lasts = List<Size?>.filled(sources.size, none)
+
+  for position, taker in Plan.new(sources).blend(lists, limit: blend_size).sources {
+    (count, weight) = (counts[taker], sources[taker].weight)
+    is_catching_up = any i, other in sources {
+      other.reserved.is_empty() and (counts[i] - 1) * weight > count * other.weight
+    }
+
+    if not is_catching_up and not sources[taker].reserved.has(position) {
+      for i, other in sources {
+        if i == taker or not is_free_to_go(other, lasts[i], position) { continue }
+        expect count * other.weight < (counts[i] + sources.size / 2) * weight
+      }
+    }
+
+    counts[taker] += 1
+    lasts[taker] = position
+  }
+}
+
+test "nobody is left waiting in a small plan" (drawn: List<Cramped>, owners: List<Some>) {
+  check_waiting(sources_of(drawn.first_items(5).map(widened), owners))
+}
+
+test "nobody is left waiting in a large plan" (drawn: List<Drawn>, owners: List<Some>) {
+  check_waiting(sources_of(drawn.first_items(6), owners))
+}
+
+// Gaps are short here, so that the spaced sources can fill every free position between them.
+test "nobody is left waiting where one source reserves a lot, and the rest have gaps" (
+  weight: Few,
+  between: Few,
+  spaced: List<(Many, Few)>,
+) {
+  slots = Slots { first: 0, between: between + 1 }
+  reserving = Drawn { weight, when_empty: :stop, min_gap: none, slots, size: 0, refill: 0 }
+  var drawn: List<Drawn> = [reserving]
+  for it in spaced.first_items(5) {
+    drawn.push(Drawn { ..reserving, weight: it.0, min_gap: it.1 + 1, slots: none })
+  }
+
+  check_waiting(sources_of(drawn, []))
+}
