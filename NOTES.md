@@ -35,6 +35,7 @@
   each skipped one is brought up to as many cycles' worth of turns as that source has, rounded down.
 - A source is far ahead, and only gets its reserved positions, if without its latest turn it has as
   many cycles' worth as another would have with `n / 2` more turns, for `n` sources, rounded down.
-  That other source has to have a weight and no gap, and not be skipped.
+  That other source has to have a weight and not be skipped. If it has a gap, only sources that
+  reserve positions wait for it, and only where that gap lets it go.
 - A position that's listed twice for one source is reserved once.
 - A spaced source that was held back catches up on its share as soon as its gap allows.

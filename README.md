@@ -76,7 +76,8 @@ than 12 posts come without a suggestion, however long the posts were skipped bef
   for edit list in lists { list.retain(item => seen.add(item)) }
   ```
 - **Reserved items count toward their source's share.** If they come to more than that share, the
-  source gets no other positions until the rest have caught up. The rest keep their ratio meanwhile.
+  source waits for the rest to catch up, and only gets a position that none of them can take. The
+  rest keep their ratio meanwhile, as far as their gaps allow.
 
 ## What's proved
 These hold for every plan and for lists of any length. They're checked with Int items, and the
@@ -115,6 +116,7 @@ No proof covers running out of memory.
   that begin after an item of `b` that came while it was skipped. No bound is stated or tested for a
   `b` that has placement rules.
 - Only reserved positions put a source so far ahead that it has to wait for the others.
+- A source with a gap isn't left out because another has reserved more than its share.
 - Which error a refusal gives, the numbers in it and its text.
 - The layout of a cursor's JSON.
 - That two million items are blended. The times above were measured by hand.

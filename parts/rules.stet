@@ -67,9 +67,16 @@ spec fn Standing.is_far_ahead_of(self, other: Standing, leeway: Int) -> Bool {
 
 spec fn State.leeway(self) -> Int { @standings.size / 2 }
 
+// Every source waits for a steady one. One that reserves positions also waits for a spaced one that
+// could go now.
+spec fn State.is_waited_for(self, other: Standing, by_reserving: Bool) -> Bool {
+  other.is_steady() or (by_reserving and other.is_ready(@position))
+}
+
 spec fn State.is_far_ahead(self, standing: Standing) -> Bool {
   any other in @standings {
-    other.is_steady() and standing.is_far_ahead_of(other, @leeway())
+    @is_waited_for(other, standing.source.reserved.size > 0)
+      and standing.is_far_ahead_of(other, @leeway())
   }
 }
 

@@ -6,25 +6,32 @@ part of blend
 // decided, in proportion to their weights. Returns the one whose own turns fall furthest short of
 // its share. A tie goes to the earliest in the plan.
 //
-// A source isn't permitted while its reserved positions have it past the lead limit. Otherwise its
+// A source isn't permitted while its reserved positions have it past its lead limit. Otherwise its
 // surplus would swell the others' shares, and the heaviest of them would crowd out the rest.
 fn Schedule.furthest_behind(self) -> Size? {
   proved require @is_valid() and @state().owner() is none
   claim result == @state().furthest_behind()
 
-  // The limit seldom matters, and applying it every time would make a blend half as slow again.
-  (furthest, are_all_close) = @compare_shares(none)
-  if are_all_close { furthest } else { @compare_shares(@lead_limit()).0 }
+  // The limits seldom matter, and applying them every time would make a blend half as slow again.
+  (furthest, are_all_close) = @compare_shares(Limits {})
+  if are_all_close { return furthest }
+
+  limits = Limits {
+    reserving: @lead_limit(for_reserving: true),
+    others: @lead_limit(for_reserving: false),
+  }
+
+  @compare_shares(limits).0
 }
 
-// Returns the source that's furthest behind among those within the limit, and whether they're all
+// Returns the source that's furthest behind among those within the limits, and whether they're all
 // so close to their shares that none can be far ahead of another.
-inline fn Schedule.compare_shares(self, limit: Cycles?) -> (Size?, Bool) {
-  spec is_right = @is_lead_limit(limit)
+inline fn Schedule.compare_shares(self, limits: Limits) -> (Size?, Bool) {
+  spec is_right = @are_lead_limits(limits)
 
-  proved require @is_valid() and @state().owner() is none and fits(limit)
+  proved require @is_valid() and @state().owner() is none and limits.fit()
   claim if is_right { result.0 == @state().furthest_behind() }
-  claim if limit is none and result.1 { is_right }
+  claim if limits == Limits {} and result.1 { is_right }
 
   var all_weight = 0, all_turns: i128 = 1
   for at, lane in @lanes {
@@ -35,7 +42,7 @@ inline fn Schedule.compare_shares(self, limit: Cycles?) -> (Size?, Bool) {
         and all_turns == @state().standings[..at].sum(it => @state().turns_of(it)) + 1
     }
 
-    if lane.competes(@position, limit) {
+    if lane.competes(@position, limits) {
       all_weight += lane.source.weight
       all_turns += lane.progress.turns
     }
@@ -46,7 +53,7 @@ inline fn Schedule.compare_shares(self, limit: Cycles?) -> (Size?, Bool) {
   for index, lane in @lanes {
     invariant if is_right { @state().leads_among_first(index, furthest, largest) }
 
-    if not lane.competes(@position, limit) { continue }
+    if not lane.competes(@position, limits) { continue }
 
     // This is share - turns, multiplied by all_weight to keep it whole.
     shortfall = all_turns * lane.source.weight - lane.progress.turns * all_weight
@@ -59,17 +66,18 @@ inline fn Schedule.compare_shares(self, limit: Cycles?) -> (Size?, Bool) {
     if not (-all_weight < shortfall_so_far <= leeway) { are_all_close = false }
   }
 
-  prove if limit is none and are_all_close { is_right } by {
+  prove if limits == Limits {} and are_all_close { is_right } by {
     none_is_far_ahead(@state(), all_turns - 1, all_weight)
   }
 
   (furthest, are_all_close)
 }
 
-fn Lane.competes(self, position: Size, limit: Cycles?) -> Bool {
-  proved require @is_free_at(position) and @is_bounded() and fits(limit)
-  claim result == @standing().competes(position, limit)
+fn Lane.competes(self, position: Size, limits: Limits) -> Bool {
+  proved require @is_free_at(position) and @is_bounded() and limits.fit()
+  claim result == @standing().competes(position, limits)
 
+  limit = if @source.reserved.is_empty() { limits.others } else { limits.reserving }
   @is_ready(position)
     and (limit is not some(most)
       or (@progress.turns - 1) * most.weight < most.turns * @source.weight)
@@ -91,21 +99,25 @@ fn Lane.is_ready(self, position: Size) -> Bool {
 // A number of cycles, as the fraction turns / weight.
 data Cycles { turns: i128, weight: Size }
 
+// How far ahead a source may be and still compete, if it reserves positions and if it doesn't.
+data Limits { reserving: Cycles? = none, others: Cycles? = none }
+
 // How many turns a source may trail by before the others wait for it. This is enough that weights
 // alone never make them wait.
 fn Schedule.leeway(self) -> Size { @lanes.size / 2 }
 
-// Returns where the slowest source would be if it were given its leeway. Nobody waits for one
-// that's skipped or has a gap, since it may never catch up.
-fn Schedule.lead_limit(self) -> Cycles? {
-  proved require @is_valid()
-  claim fits(result) and @is_lead_limit(result)
+// Returns where the slowest source that could go now would be if it were given its leeway. One that
+// has a gap can fall behind through that alone, and then the shares decide who goes. So it only
+// sets the limit for sources that reserve positions.
+fn Schedule.lead_limit(self, for_reserving: Bool) -> Cycles? {
+  proved require @is_valid() and @state().owner() is none
+  claim fits(result) and @state().limits_lead_among_first(@lanes.size, result, for_reserving)
 
   var limit: Cycles? = none
   for index, lane in @lanes {
-    invariant fits(limit) and @state().limits_lead_among_first(index, limit)
+    invariant fits(limit) and @state().limits_lead_among_first(index, limit, for_reserving)
 
-    if lane.source.weight == 0 or lane.source.min_gap > 0 or lane.is_skipped() { continue }
+    if (lane.source.min_gap > 0 and not for_reserving) or not lane.is_ready(@position) { continue }
 
     own = Cycles { turns: lane.progress.turns + @leeway(), weight: lane.source.weight }
     if limit is not some(lowest) or own.turns * lowest.weight < lowest.turns * own.weight {

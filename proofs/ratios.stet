@@ -48,7 +48,10 @@ proof fn no_permitted_source_trails(state: State, due: Int, slow: Int) {
   spec leeway = state.leeway()
 
   require 0 <= due < state.standings.size and 0 <= slow < state.standings.size and leeway > 0
-  require state.is_furthest_behind(pace) and state.is_permitted(other) and other.is_steady()
+  require state.is_furthest_behind(pace) and state.is_permitted(other)
+  require every it in state.standings {
+    if state.is_permitted(it) { it.lead_over(pace) <= pace.source.weight }
+  }
 
   claim not other.trails(pace, leeway)
 
@@ -96,9 +99,11 @@ proof fn no_steady_source_trails(state: State, due: Int, steady: Int) {
   claim not other.trails(pace, leeway)
 
   // `other` may be waiting, but if it trails then so does the slowest source, which never waits.
-  slowest_is_permitted(state, steady)
-  index = state.slowest_among_first(state.standings.size)
-  no_permitted_source_trails(state, due, index)
+  if other.trails(pace, leeway) {
+    slowest_is_permitted(state, steady)
+    index = state.slowest_among_first(state.standings.size)
+    no_permitted_source_trails(state, due, index)
+  }
 }
 
 // No source has negative turns, or an item in the future.

@@ -30,24 +30,32 @@ spec fn fits(limit: Cycles?) -> Bool {
     or (0 <= it.turns <= (max_total_weight + 1) << 56 and 0 < it.weight <= max_total_weight)
 }
 
+spec fn Limits.fit(self) -> Bool { fits(@reserving) and fits(@others) }
+
 spec fn Standing.is_past(self, limit: Cycles?) -> Bool {
   limit is some(most) and (@turns - 1) * most.weight >= most.turns * @source.weight
 }
 
-spec fn Standing.competes(self, position: Int, limit: Cycles?) -> Bool {
-  @is_ready(position) and not @is_past(limit)
+spec fn Standing.competes(self, position: Int, limits: Limits) -> Bool {
+  @is_ready(position)
+    and not @is_past(if @source.reserved.size > 0 { limits.reserving } else { limits.others })
 }
 
-// Whether the sources that compete under this limit are just those that the rule permits.
-spec fn Schedule.is_lead_limit(self, limit: Cycles?) -> Bool {
-  every it in @state().standings { it.competes(@position, limit) == @state().is_permitted(it) }
+// Whether the sources that compete under these limits are just those that the rule permits.
+spec fn Schedule.are_lead_limits(self, limits: Limits) -> Bool {
+  every it in @state().standings { it.competes(@position, limits) == @state().is_permitted(it) }
 }
 
 // Whether being past `limit` is the same as being far ahead of one of the first `count` sources.
-spec fn State.limits_lead_among_first(self, count: Int, limit: Cycles?) -> Bool {
+spec fn State.limits_lead_among_first(
+  self,
+  count: Int,
+  limit: Cycles?,
+  for_reserving: Bool,
+) -> Bool {
   count <= @standings.size and every it in @standings {
     it.is_past(limit) == any i in 0..count {
-      @standings[i].is_steady() and it.is_far_ahead_of(@standings[i], @leeway())
+      @is_waited_for(@standings[i], for_reserving) and it.is_far_ahead_of(@standings[i], @leeway())
     }
   }
 }
@@ -77,13 +85,13 @@ spec fn State.is_slower(self, a: Standing, b: Standing) -> Bool {
   (a.turns + @leeway()) * b.source.weight < (b.turns + @leeway()) * a.source.weight
 }
 
-// One of the slowest steady sources among the first `count`, or -1 if none of them is steady.
+// One of the slowest ready sources among the first `count`, or -1 if none of them is ready.
 spec fn State.slowest_among_first(self, count: Int) -> Int {
   require 0 <= count <= @standings.size
   claim -1 <= result < count
-  claim result < 0 or @standings[result].is_steady()
+  claim result < 0 or @standings[result].is_ready(@position)
   claim every i in 0..count {
-    if @standings[i].is_steady() {
+    if @standings[i].is_ready(@position) {
       result >= 0 and not @is_slower(@standings[i], @standings[result])
     }
   }
@@ -91,7 +99,7 @@ spec fn State.slowest_among_first(self, count: Int) -> Int {
   if count == 0 { return -1 }
   slowest = @slowest_among_first(count - 1)
   last = @standings[count - 1]
-  if last.is_steady() and (slowest < 0 or @is_slower(last, @standings[slowest])) {
+  if last.is_ready(@position) and (slowest < 0 or @is_slower(last, @standings[slowest])) {
     count - 1
   } else {
     slowest

@@ -18,15 +18,16 @@ fn Model.is_skipped(self, source: Int) -> Bool {
   @lists[source].is_empty() and @sources[source].when_empty == :skip
 }
 
-fn Model.is_permitted(self, source: Int) -> Bool {
+fn Model.is_ready(self, source: Int) -> Bool {
   rules = @sources[source]
   here = @history.size
   rules.weight > 0
     and not @is_skipped(source)
     and not @history.last_items(rules.min_gap).has(source)
     and not rules.reserved.any(position => here < position <= here + rules.min_gap)
-    and not @is_far_ahead(source)
 }
+
+fn Model.is_permitted(self, source: Int) -> Bool { @is_ready(source) and not @is_far_ahead(source) }
 
 // Only a source with reserved positions is asked, so the model also shows that no other sits out.
 fn Model.is_far_ahead(self, source: Int) -> Bool {
@@ -34,7 +35,7 @@ fn Model.is_far_ahead(self, source: Int) -> Bool {
 
   cycles = F64(@turns(source) - 1) / F64(@sources[source].weight)
   for other, rules in @sources {
-    if rules.weight == 0 or rules.min_gap > 0 or @is_skipped(other) { continue }
+    if not @is_ready(other) { continue }
     if cycles >= F64(@turns(other) + @sources.size / 2) / F64(rules.weight) { return true }
   }
 
