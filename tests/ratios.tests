@@ -133,3 +133,15 @@ test "posts don't flood back in a feed whose promotions have reserved more than 
   // shown.
   expect (page.count("a"), page.count("b"), page.count("c")) == (77, 13, 10)
 }
+
+test "posts get their share back after a short drought, in a feed whose suggestions have a gap" {
+  spaced = Source { ..suggestions, min_gap: 2 }
+  every_tenth = Source { ..promotions, weight: 1, reserved: List.filled_by(300, i => 10 * i + 2) }
+  plan = Plan.new([posts, spaced, every_tenth])
+  first = plan.blend(lists_of([1000; 3]), limit: 1000)
+  dry = plan.blend(lists_of([0, 2, 2]), limit: 2, from: first.next)
+  rest = pattern(plan.blend(lists_of([1000; 3]), limit: 1000, from: dry.next))
+
+  // Sharing 900 positions by 80 to 15 gives 757.9 and 142.1.
+  expect (rest.count("a"), rest.count("b"), rest.count("c")) == (758, 142, 100)
+}
