@@ -2,7 +2,7 @@
 // count what came out, and know nothing of turns or of how they're forfeited.
 
 import blend { Plan, Source }
-import ./drawing { Cramped, Drawn, Many, Some, sources_of, widened }
+import ./drawing { Cramped, Drawn, Few, Many, Some, sources_of, widened }
 import ./helpers { lists_of, pattern }
 
 // A call with new lists. A source whose size is none has more items than the page can use.
@@ -111,6 +111,64 @@ test "large plans keep their ratios through a drought, and as lists come and go"
   sources.insert(0, Source { ..posts, weight: weights.0 + 1 })
   sources.push(Source { ..posts, weight: weights.1 + 1 })
   check_ratios(sources, drought(dry % sources.size, start, 3) + pages.first_items(4))
+}
+
+// Whether the first source has missed a whole turn, in a history where it has had one drought.
+fn has_missed_a_turn(sources: [Source], history: [Filled]) -> Bool {
+  var counts = List.filled(sources.size, 0)
+  for position, it in history {
+    taker = sources[it.source]
+    is_past = counts[it.source] * sources[0].weight >= (counts[0] + 1) * taker.weight
+    if it.is_empty[0] and is_past and not taker.reserved.has(position) { return true }
+    counts[it.source] += 1
+  }
+
+  false
+}
+
+// A drought costs a source only the turns that it missed. From its refill on, every other source
+// keeps the bound against it, whatever rules that one has.
+fn check_comeback(sources: [Source], start: Many, dry_size: Many, pages: [Page]) {
+  var dry = Page { ..plenty, limit: dry_size }
+  dry.sizes[0] = 0
+  before: List<Page> = [Page { ..plenty, limit: start }, dry]
+  past = run(sources, before)
+  if not has_missed_a_turn(sources, past) { return }
+
+  var after = List.filled(2, plenty) + pages
+  for edit page in after { page.sizes[0] = none }
+
+  slack = 1 + sources.size / 2
+  var counts = List.filled(sources.size, 0)
+  for position, it in run(sources, before + after) {
+    taker = sources[it.source]
+    if position < past.size or taker.reserved.has(position) { continue }
+    counts[it.source] += 1
+    expect (counts[it.source] - slack) * sources[0].weight < (counts[0] + slack) * taker.weight
+  }
+}
+
+test "a refilled source gets its share back in a small plan" (
+  weight: Few,
+  drawn: List<Cramped>,
+  owners: List<Some>,
+  sizes: (Many, Many),
+  pages: List<Page>,
+) {
+  var sources = sources_of(drawn.first_items(4).map(widened), owners)
+  sources.insert(0, Source { ..posts, weight: weight + 1 })
+  check_comeback(sources, sizes.0, sizes.1, pages.first_items(4))
+}
+
+test "a refilled source gets its share back in a large plan" (
+  weight: Many,
+  drawn: List<Drawn>,
+  sizes: (Many, Many),
+  pages: List<Page>,
+) {
+  var sources = sources_of(drawn.first_items(5), [])
+  sources.insert(0, Source { ..posts, weight: weight + 1 })
+  check_comeback(sources, sizes.0, sizes.1, pages.first_items(4))
 }
 
 test "a feed of 80, 15 and 5 keeps its ratios through a long drought" {
