@@ -12,6 +12,9 @@
   than its share.
 - **What is a share while some source isn't permitted?** We divide among the permitted sources
   alone, so posts and suggestions stay at five to two however much the promotions are held back.
+- **Is a spaced source still owed what its gap cost it, once a skipped source is refilled?** We say
+  no. If it were, a short drought could leave it crowding out the refilled source for thousands of
+  positions. Otherwise it's owed all of it, however long that takes to catch up.
 - **Which wins when only a spaced source has items left?** The gap does. The blend ends, and those
   items are leftovers.
 
@@ -26,8 +29,8 @@
    without saying why.
 7. Blending in several batches gives the same list as blending once, and so does refilling a
    `:stop` source that ran out.
-8. A refilled `:skip` source doesn't flood the blend, and sources without placement rules keep their
-   ratio whatever the others do. README.md gives the bound.
+8. A refilled `:skip` source doesn't flood the blend and isn't crowded out, and sources without
+   placement rules keep their ratio whatever the others do. README.md gives the bound.
 9. A plan goes on from its own cursors, saved or not, and never from those of other weights or gaps.
 
 ## Other rules
@@ -38,4 +41,6 @@
   That other source has to have a weight and not be skipped. If it has a gap, only sources that
   reserve positions wait for it, and only where that gap lets it go.
 - A position that's listed twice for one source is reserved once.
-- A spaced source that was held back catches up on its share as soon as its gap allows.
+- A spaced source that was held back catches up on its share as soon as its gap allows. But when a
+  source that has forfeited a turn is refilled, each spaced one is brought up to as many cycles'
+  worth of turns as that source has, rounded down.

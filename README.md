@@ -68,6 +68,9 @@ rules. In every stretch of the blend in which `b` isn't skipped, across any batc
 `slack` is 1 plus half the number of sources, rounded down. So with weights of 80, 15 and 5, no more
 than 12 posts come without a suggestion, however long the posts were skipped before their refill.
 
+A source with a gap can go over its ratio, to catch up on what that gap cost it. It stops catching
+up when a skipped source that missed a whole turn is refilled.
+
 ## Two things to watch for
 - **Items are never compared.** If one can be in two lists, drop the repeats before you blend, and
   keep `seen` for any items that you add later:
@@ -115,6 +118,9 @@ No proof covers running out of memory.
   keeps the bound above, not counting its reserved positions. If it has a gap, that's for stretches
   that begin after an item of `b` that came while it was skipped. No bound is stated or tested for a
   `b` that has placement rules.
+- A refilled `:skip` source without placement rules gets its share back. If it missed a whole turn,
+  then from its refill on, every other source keeps the bound against it, not counting reserved
+  positions.
 - Only reserved positions put a source so far ahead that it has to wait for the others.
 - A source with a gap isn't left out because another has reserved more than its share.
 - Which error a refusal gives, the numbers in it and its text.

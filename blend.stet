@@ -62,7 +62,7 @@ pub fn Plan.blend<T: Owned>(
 
   // It follows parts/rules.stet at every position, and parts/laws.stet draws the consequences.
   claim if succeeds {
-    first = @state(from else @start(), old lists)
+    first = @state(from else @start(), old lists).resumed()
     last = first.after(result.sources.size)
     first.picks(result.sources)
       and last.ends_with(result.ending, result.sources.size, limit)
@@ -75,6 +75,7 @@ pub fn Plan.blend<T: Owned>(
 
   var schedule = Schedule.new(self, cursor, lists.map(list => list.size))
   prove schedule.state() == @state(cursor, lists)
+  schedule.resume()
   (sources, ending) = schedule.run(limit)
   items = deal(edit lists, sources)
   next = schedule.cursor()

@@ -23,12 +23,15 @@ data Progress {
 
   turns: i128,  // Its items so far, and the turns that it forfeited while it was skipped.
   last_position: Size? = none,  // Where its latest item is.
+  awaits_refill: Bool = false,  // It has forfeited a turn, and hasn't been refilled since.
 }
 
 // Returns the cursor of a blend that has no items yet.
 pub fn Plan.start(self) -> Cursor {
   claim result.position == 0 and result.suits(self)
-  claim every it in result.progress { it.turns == 0 and it.last_position is none }
+  claim every it in result.progress {
+    it.turns == 0 and it.last_position is none and not it.awaits_refill
+  }
 
   progress =
     @sources.map(source => Progress { weight: source.weight, min_gap: source.min_gap, turns: 0 })
@@ -55,8 +58,10 @@ fn Source.accepts(self, progress: Progress, position: Size) -> Bool {
     and @is_spaced(progress.last_position, @next_reserved(position))
 }
 
-// No source has more than a cycle's worth of turns for each position, or an item in the future.
+// No source has more than a cycle's worth of turns for each position, or an item in the future. One
+// without a weight has no turns to forfeit.
 fn Progress.is_possible(self, position: Size) -> Bool {
   0 <= @turns <= i128(max(@weight, 1)) * position
     and (@last_position is not some(last) or last < position)
+    and (@weight > 0 or not @awaits_refill)
 }

@@ -69,8 +69,9 @@ pub proof fn batches_match_blending_once(
   if plan.blend(lists, first_limit, from) returns first
       and plan.blend(first.leftovers, second_limit, first.next) returns second
       and plan.blend(lists, whole_limit, from) returns once {
+    nothing_to_resume(plan.state(from else plan.start(), lists), first.sources.size)
     batches_join(
-      plan.state(from else plan.start(), lists),
+      plan.state(from else plan.start(), lists).resumed(),
       first,
       first_limit,
       second,
@@ -126,8 +127,12 @@ pub proof fn refills_match_blending_once(
     refill_tops_up(plan, cursor, lists, more, whole)
     refill_tops_up(plan, first.next, first.leftovers, more, refilled)
     prove plan.state(first.next, first.leftovers).can_wait_for(more)
+    nothing_to_resume(plan.state(cursor, lists), first.sources.size)
+    could_always_wait(plan.state(cursor, lists).resumed(), more, first.sources.size)
+    same_resumption(plan.state(cursor, lists), more)
+    same_resumption(plan.state(first.next, first.leftovers), more)
     refilled_picks_join(
-      plan.state(cursor, lists),
+      plan.state(cursor, lists).resumed(),
       more,
       first.sources,
       second,
@@ -167,6 +172,7 @@ pub proof fn cycles_are_exact(plan: Plan, lists: List<List<Int>>, cycles: Size) 
 
   if plan.blend(lists) returns batch {
     first = plan.state(plan.start(), lists)
+    prove first.resumed() == first
     owed_at_the_start(plan, lists, cycles)
     owed_after(first, cycles, batch.sources, min(size, batch.sources.size))
     if batch.sources.size < size { one_less_owed(first.after(batch.sources.size), cycles) }
@@ -201,7 +207,7 @@ pub proof fn reserved_positions_are_kept(
   }
 
   if plan.blend(lists, limit, from) returns batch and at < batch.sources.size {
-    first = plan.state(from, lists)
+    first = plan.state(from, lists).resumed()
     standing_after(first, batch.sources, at)
     owner_is_due(plan, first.after(at), source)
   }
@@ -222,7 +228,7 @@ pub proof fn gaps_are_kept(
   }
 
   if plan.blend(lists, limit, from) returns batch {
-    gaps_after(plan, plan.state(from, lists), so_far, batch.sources, batch.sources.size)
+    gaps_after(plan, plan.state(from, lists).resumed(), so_far, batch.sources, batch.sources.size)
   }
 }
 

@@ -42,8 +42,9 @@ pub proof fn ratios_are_kept(
 
   if plan.blend(lists, limit, from) returns batch and plan.lasts(pair.b, batch) {
     a_stretch_can_begin_after_any_batch(plan, pair, from, lists, limit)
-    turns_after(plan.state(from, lists), pair.a, batch.sources, batch.sources.size)
-    turns_after(plan.state(from, lists), pair.b, batch.sources, batch.sources.size)
+    first = plan.state(from, lists).resumed()
+    turns_after(first, pair.a, batch.sources, batch.sources.size)
+    turns_after(first, pair.b, batch.sources, batch.sources.size)
     level_ends_keep_the_ratio(plan, pair, since, so_far + batch.sources, batch.next)
   }
 }
@@ -69,8 +70,9 @@ pub proof fn a_stretch_can_begin_after_any_batch(
   }
 
   if plan.blend(lists, limit, from) returns batch {
-    in_reach_after(plan.state(from, lists), pair.a, pair.b, batch.sources, batch.sources.size)
-    in_reach_after(plan.state(from, lists), pair.b, pair.a, batch.sources, batch.sources.size)
+    first = plan.state(from, lists).resumed()
+    in_reach_after(first, pair.a, pair.b, batch.sources, batch.sources.size)
+    in_reach_after(first, pair.b, pair.a, batch.sources, batch.sources.size)
   }
 }
 

@@ -14,6 +14,7 @@ spec fn Progress.suits(self, source: Source, position: Int) -> Bool {
   @weight == source.weight
     and @min_gap == source.min_gap
     and 0 <= @turns <= max(source.weight, 1) * position
+    and (source.weight > 0 or not @awaits_refill)
     and (@last_position is not some(last)
       or (last < position and every reserved in source.reserved {
         reserved < position or reserved - last > source.min_gap
@@ -21,7 +22,13 @@ spec fn Progress.suits(self, source: Source, position: Int) -> Bool {
 }
 
 // One source, between two positions.
-pub spec data Standing { source: Source, turns: Int, last_position: Int?, remaining: Int }
+pub spec data Standing {
+  source: Source,
+  turns: Int,
+  last_position: Int?,
+  awaits_refill: Bool,
+  remaining: Int,
+}
 
 // A blend that's about to fill `position`.
 pub spec data State { position: Int, standings: List<Standing> }
@@ -33,6 +40,7 @@ pub spec fn Plan.state<T: Exact>(self, cursor: Cursor, lists: [List<T>]) -> Stat
       source: @sources[i],
       turns: cursor.progress[i].turns,
       last_position: cursor.progress[i].last_position,
+      awaits_refill: cursor.progress[i].awaits_refill,
       remaining: lists[i].size,
     })
 
@@ -128,9 +136,41 @@ spec fn Standing.having_taken(self, position: Int) -> Standing {
   Standing { ..self, turns: @turns + 1, last_position: position, remaining: @remaining - 1 }
 }
 
+// Its turns once it has at least as many cycles' worth as `pace`, rounded down.
+spec fn Standing.turns_to_match(self, pace: Standing) -> Int {
+  if pace.source.weight == 0 { return @turns }
+  max(@turns, pace.turns * @source.weight / pace.source.weight)
+}
+
 spec fn Standing.level_with(self, pace: Standing) -> Standing {
-  if not @is_skipped() or pace.source.weight == 0 { return self }
-  Standing { ..self, turns: max(@turns, pace.turns * @source.weight / pace.source.weight) }
+  if not @is_skipped() { return self }
+  turns = @turns_to_match(pace)
+  Standing { ..self, turns, awaits_refill: @awaits_refill or turns > @turns }
+}
+
+// It has forfeited a turn, and has just been refilled.
+spec fn Standing.is_back(self) -> Bool { @awaits_refill and not @is_skipped() }
+
+spec fn State.is_furthest_back(self, standing: Standing) -> Bool {
+  standing.is_back() and every other in @standings {
+    not other.is_back()
+      or other.turns * standing.source.weight <= standing.turns * other.source.weight
+  }
+}
+
+spec fn State.furthest_back(self) -> Int? { @standings.find_where(it => @is_furthest_back(it)) }
+
+spec fn Standing.resumed_with(self, back: Standing?) -> Standing {
+  turns = if back is some(pace) and @source.min_gap > 0 { @turns_to_match(pace) } else { @turns }
+  Standing { ..self, turns, awaits_refill: @awaits_refill and @is_skipped() }
+}
+
+// The state at the start of a batch, in which no spaced source is behind one that's back.
+pub spec fn State.resumed(self) -> State {
+  claim result.standings.size == @standings.size
+
+  back: Standing? = if @furthest_back() is some(index) { @standings[index] } else { none }
+  State { position: @position, standings: @standings.map(it => it.resumed_with(back)) }
 }
 
 // The state once this position has been filled, or the same state if it can't be.

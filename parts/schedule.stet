@@ -83,11 +83,78 @@ fn Schedule.forfeit_skipped_turns(edit self, due: Size) {
 
     if lane.is_skipped() {
       proof pace_is_possible(pace, lane.source.weight, @position)
-      lane.progress.turns = max(lane.progress.turns, pace.turns * lane.source.weight / pace.weight)
+      level = pace.turns_at(lane.source.weight)
+      if level > lane.progress.turns {
+        lane.progress.turns = level
+        lane.progress.awaits_refill = true
+      }
     }
   }
 
   prove @lanes.map(lane => lane.source.weight) == (old @lanes).map(lane => lane.source.weight)
+}
+
+// How many turns a source of this weight has after as many cycles, rounded down.
+fn Progress.turns_at(self, weight: Size) -> i128 {
+  proved require @weight > 0
+    and 0 <= @turns <= max_total_weight << 56
+    and weight <= max_total_weight
+
+  @turns * weight / @weight
+}
+
+// Brings the spaced sources level with those that have been refilled. While a source is skipped,
+// the others' shares grow, perhaps by more than their gaps allow. If they caught up on that now, it
+// would be at its cost, for far longer than it was away.
+fn Schedule.resume(edit self) {
+  proved require @is_valid()
+  claim @is_valid() and @position == old @position
+  claim @state() == (old self).state().resumed()
+
+  back = @furthest_back() else return
+  pace = @lanes[back].progress
+  proof is_bounded(self, back)
+  prove every i in 0..@lanes.size { @lanes[i].source.weight <= max_total_weight }
+  for edit lane in @lanes {
+    invariant @lanes.size == (old @lanes).size
+    invariant every i, it in @lanes {
+      it.source == (old @lanes)[i].source and it.source.accepts(it.progress, @position)
+    }
+
+    if lane.is_back() { lane.progress.awaits_refill = false }
+    if lane.source.min_gap > 0 {
+      proof pace_is_possible(pace, lane.source.weight, @position)
+      lane.progress.turns = max(lane.progress.turns, pace.turns_at(lane.source.weight))
+    }
+  }
+
+  prove @lanes.map(lane => lane.source.weight) == (old @lanes).map(lane => lane.source.weight)
+}
+
+fn Lane.is_back(self) -> Bool { @progress.awaits_refill and not @is_skipped() }
+
+fn Lane.is_ahead_of(self, other: Lane) -> Bool {
+  proved require @is_bounded() and other.is_bounded()
+
+  @progress.turns * other.source.weight > other.progress.turns * @source.weight
+}
+
+// Of the sources that are back, returns the first that has the most cycles' worth of turns.
+fn Schedule.furthest_back(self) -> Size? {
+  proved require @is_valid()
+  claim result == @state().furthest_back()
+  claim result is not none or @state().has_none_back()
+
+  var furthest: Size? = none
+  for index, lane in @lanes {
+    invariant @state().is_furthest_back_among_first(index, furthest)
+
+    if not lane.is_back() { continue }
+    proof back_so_far_with_one_more(@state(), index, furthest)
+    if furthest is not some(leader) or lane.is_ahead_of(@lanes[leader]) { furthest = index }
+  }
+
+  furthest
 }
 
 // Gives the next position to a source that has an item.

@@ -18,6 +18,29 @@ spec fn State.can_wait_for(self, more: [List<Int>]) -> Bool {
   }
 }
 
+// A source that's skipped stays so for the rest of its batch.
+proof fn could_always_wait(first: State, more: [List<Int>], count: Int) {
+  require first.after(count).can_wait_for(more)
+  claim first.can_wait_for(more)
+
+  if count > 0 { could_always_wait(first, more, count - 1) }
+}
+
+proof fn same_resumption(state: State, more: [List<Int>]) {
+  spec full = state.topped_up(more)
+
+  require state.can_wait_for(more)
+
+  claim full.resumed() == state.resumed().topped_up(more)
+
+  prove every i, it in state.standings { full.standings[i].is_skipped() == it.is_skipped() }
+  prove every i, it in state.standings {
+    full.is_furthest_back(full.standings[i]) == state.is_furthest_back(it)
+  }
+
+  prove full.furthest_back() == state.furthest_back()
+}
+
 proof fn same_source_is_due(state: State, more: [List<Int>]) {
   spec full = state.topped_up(more)
 

@@ -37,6 +37,7 @@ spec fn Lane.standing(self) -> Standing {
     source: @source,
     turns: @progress.turns,
     last_position: @progress.last_position,
+    awaits_refill: @progress.awaits_refill,
     remaining: @remaining,
   }
 }
@@ -57,4 +58,43 @@ spec fn Schedule.follows_from(self, first: Schedule, sources: [Size]) -> Bool {
       @lanes[source].source == lane.source
         and @lanes[source].remaining == lane.remaining - sources.count_of(source)
     }
+}
+
+// Whether `furthest` is the first of those furthest ahead, among the first `count` that are back.
+spec fn State.is_furthest_back_among_first(self, count: Int, furthest: Size?) -> Bool {
+  if count > @standings.size { return false }
+  index = furthest else return every i in 0..count { not @standings[i].is_back() }
+  index < count and @standings[index].is_back() and every i in 0..count {
+    lead = @standings[i].lead_over(@standings[index])
+    not @standings[i].is_back() or lead < 0 or (lead == 0 and i >= index)
+  }
+}
+
+// A source that's ahead of the furthest so far is ahead of all the earlier ones.
+proof fn back_so_far_with_one_more(state: State, index: Size, furthest: Size?) {
+  spec next = state.standings[index]
+
+  require index < state.standings.size and state.is_furthest_back_among_first(index, furthest)
+  require next.is_back()
+    and every it in state.standings { not it.is_back() or it.source.weight > 0 }
+
+  claim if furthest is some(leader) and next.lead_over(state.standings[leader]) > 0 {
+    state.is_furthest_back_among_first(index + 1, index)
+  }
+
+  if furthest is some(leader) and next.lead_over(state.standings[leader]) > 0 {
+    best = state.standings[leader]
+    prove every i in 0..index {
+      if state.standings[i].is_back() { state.standings[i].lead_over(next) < 0 }
+    } by {
+      fractions_are_ordered(
+        state.standings[i].turns,
+        state.standings[i].source.weight,
+        best.turns,
+        best.source.weight,
+        next.turns,
+        next.source.weight,
+      )
+    }
+  }
 }

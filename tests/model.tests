@@ -8,6 +8,7 @@ type Model {
   sources: List<Source>,
   lists: List<List<Text>>,
   forfeited: List<Int>,
+  away: Set<Int> = Set(),  // The sources that have forfeited a turn since they last had items.
   items: List<Text> = [],
   history: List<Size> = [],
 }
@@ -49,6 +50,16 @@ fn Model.behind(self, source: Int, permitted: [Int]) -> F64 {
   ((share - F64(@turns(source))) * 1e9).round()
 }
 
+// Returns whether it forfeited any turns.
+fn Model.forfeit_up_to(edit self, source: Int, pace: Int) -> Bool {
+  before = @turns(source)
+  while (@turns(source) + 1) * @sources[pace].weight <= @turns(pace) * @sources[source].weight {
+    @forfeited[source] += 1
+  }
+
+  @turns(source) > before
+}
+
 // Adds one item, or says why it can't.
 fn Model.step(edit self) -> Ending? {
   all = List.filled_by(@sources.size, source => source)
@@ -61,9 +72,7 @@ fn Model.step(edit self) -> Ending? {
   if @lists[source].is_empty() { return :ran_out(source) }
 
   for other in all.filter(it => owners.is_empty() and @is_skipped(it)) {
-    while (@turns(other) + 1) * @sources[source].weight <= @turns(source) * @sources[other].weight {
-      @forfeited[other] += 1
-    }
+    if @forfeit_up_to(other, source) { @away.add(other) }
   }
 
   @items.push(@lists[source].remove(0))
@@ -72,6 +81,12 @@ fn Model.step(edit self) -> Ending? {
 }
 
 fn Model.fill(edit self, limit: Size) -> Ending {
+  all = List.filled_by(@sources.size, source => source)
+  for back in all.filter(it => @away.has(it) and not @is_skipped(it)) {
+    _ = @away.swap_remove(back)
+    for spaced in all.filter(it => @sources[it].min_gap > 0) { _ = @forfeit_up_to(spaced, back) }
+  }
+
   for _ in 0..limit {
     if @step() is some(ending) { return ending }
   }

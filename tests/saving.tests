@@ -11,40 +11,50 @@ fn feed() -> Plan {
 }
 
 // Callers keep cursors across releases, so this layout has to stay readable.
-const saved = `{"position":2,"progress":[{"weight":2,"min_gap":0,"turns":"1","last_position":0},`
-  + `{"weight":1,"min_gap":3,"turns":"1","last_position":1}]}`
+const saved = `{"position":2,"progress":[`
+  + `{"weight":2,"min_gap":0,"turns":"1","last_position":0,"awaits_refill":false},`
+  + `{"weight":1,"min_gap":3,"turns":"1","last_position":1,"awaits_refill":false}]}`
+
+// The same cursor, as it was saved by releases that had no `awaits_refill`.
+fn in_first_layout(text: Str) -> Text {
+  text.replace(`,"awaits_refill":false`, "").replace(`,"awaits_refill":true`, "")
+}
 
 test "a blend continues from a cursor that was saved as JSON" {
   first = feed().blend(lists_of([6, 3]), limit: 2)
   expect json.encode(first.next) == saved
 
-  second = feed().blend(first.leftovers, from: json.decode<Cursor>(saved))
+  loaded = json.decode<Cursor>(if each(true, false) { saved } else { in_first_layout(saved) })
+  second = feed().blend(first.leftovers, from: loaded)
   expect first.items + second.items == feed().blend(lists_of([6, 3])).items
 }
 
 fn check_saving(cursor: Cursor, text: Str, next_page: Str) {
   expect json.encode(cursor) == text
+  expect json.decode<Cursor>(text) == cursor
 
-  loaded = json.decode<Cursor>(text)
-  expect loaded == cursor
-  expect pattern(feed().blend(lists_of([9, 9]), limit: 6, from: loaded)) == next_page
+  for loaded in [json.decode<Cursor>(text), json.decode<Cursor>(in_first_layout(text))] {
+    expect pattern(feed().blend(lists_of([9, 9]), limit: 6, from: loaded)) == next_page
+  }
 }
 
 test "the starting cursor can be saved" {
-  text = `{"position":0,"progress":[{"weight":2,"min_gap":0,"turns":"0"},`
-    + `{"weight":1,"min_gap":3,"turns":"0"}]}`
+  text = `{"position":0,"progress":[{"weight":2,"min_gap":0,"turns":"0","awaits_refill":false},`
+    + `{"weight":1,"min_gap":3,"turns":"0","awaits_refill":false}]}`
   check_saving(feed().start(), text, "abaaab")
 }
 
 test "a cursor can be saved before a source has had an item" {
-  text = `{"position":1,"progress":[{"weight":2,"min_gap":0,"turns":"1","last_position":0},`
-    + `{"weight":1,"min_gap":3,"turns":"0"}]}`
+  text = `{"position":1,"progress":[`
+    + `{"weight":2,"min_gap":0,"turns":"1","last_position":0,"awaits_refill":false},`
+    + `{"weight":1,"min_gap":3,"turns":"0","awaits_refill":false}]}`
   check_saving(feed().blend(lists_of([9, 9]), limit: 1).next, text, "baaaba")
 }
 
 test "turns that were forfeited stay forfeited in a saved cursor" {
-  text = `{"position":20,"progress":[{"weight":2,"min_gap":0,"turns":"20","last_position":19},`
-    + `{"weight":1,"min_gap":3,"turns":"9"}]}`
+  text = `{"position":20,"progress":[`
+    + `{"weight":2,"min_gap":0,"turns":"20","last_position":19,"awaits_refill":false},`
+    + `{"weight":1,"min_gap":3,"turns":"9","awaits_refill":true}]}`
   check_saving(feed().blend(lists_of([20, 0])).next, text, "baaaba")
 }
 
@@ -86,6 +96,12 @@ test "a cursor that no blend could have reached is refused" {
 
   cursor = json.decode<Cursor>(saved.replace(real, forged))
   expect feed().blend(lists_of([6, 3]), from: cursor) fails :wrong_cursor
+}
+
+test "a cursor is refused if a source without a weight has forfeited a turn" {
+  plan = weighted([1, 0], :skip)
+  cursor = json.decode<Cursor>(json.encode(plan.start()).replace("false", "true"))
+  expect plan.blend(lists_of([1, 1]), from: cursor) fails :wrong_cursor
 }
 
 test "the largest weights and the farthest cursor don't overflow" {

@@ -42,6 +42,14 @@ test "a promotion isn't put just before its source's reserved position" {
   expect pattern(plan.blend(lists_of([5, 2]))) == "aaabaab"
 }
 
+test "a spaced source still catches up after the refill of one that forfeited nothing" {
+  // Until position 40, the promotions' gap leaves no room between their reserved positions.
+  slots = Source { ..promotions, reserved: List.filled_by(9, i => 5 * i) }
+  plan = Plan.new([Source { ..posts, weight: 3 }, slots, Source { ..posts, weight: 0 }])
+  first = plan.blend(lists_of([99, 99, 0]), limit: 41)
+  expect pattern(plan.blend(lists_of([99, 99, 9]), limit: 12, from: first.next)) == "aab".repeat(4)
+}
+
 test "a source's reserved positions have to respect its own gap" {
   expect Plan.new([posts, Source { ..promotions, reserved: [6, 4] }]) fails :reserved_too_close(
     1,
