@@ -73,10 +73,7 @@ fn Schedule.forfeit_skipped_turns(edit self, due: Size) {
     == (old self).state().standings.map(it => it.level_with((old @lanes)[due].standing()))
 
   pace = @lanes[due].progress
-  proof is_bounded(self, due)
-  prove every i in 0..@lanes.size { @lanes[i].source.weight <= max_total_weight }
   for edit lane in @lanes {
-    invariant @lanes.size == (old @lanes).size
     invariant every i, it in @lanes {
       it.source == (old @lanes)[i].source and it.source.accepts(it.progress, @position)
     }
@@ -90,8 +87,6 @@ fn Schedule.forfeit_skipped_turns(edit self, due: Size) {
       }
     }
   }
-
-  prove @lanes.map(lane => lane.source.weight) == (old @lanes).map(lane => lane.source.weight)
 }
 
 // How many turns a source of this weight has after as many cycles, rounded down.
@@ -113,22 +108,13 @@ fn Schedule.resume(edit self) {
 
   back = @furthest_back() else return
   pace = @lanes[back].progress
-  proof is_bounded(self, back)
-  prove every i in 0..@lanes.size { @lanes[i].source.weight <= max_total_weight }
   for edit lane in @lanes {
-    invariant @lanes.size == (old @lanes).size
-    invariant every i, it in @lanes {
-      it.source == (old @lanes)[i].source and it.source.accepts(it.progress, @position)
-    }
-
     if lane.is_back() { lane.progress.awaits_refill = false }
     if lane.source.min_gap > 0 {
       proof pace_is_possible(pace, lane.source.weight, @position)
       lane.progress.turns = max(lane.progress.turns, pace.turns_at(lane.source.weight))
     }
   }
-
-  prove @lanes.map(lane => lane.source.weight) == (old @lanes).map(lane => lane.source.weight)
 }
 
 fn Lane.is_back(self) -> Bool { @progress.awaits_refill and not @is_skipped() }

@@ -33,7 +33,6 @@ proof fn same_resumption(state: State, more: [List<Int>]) {
 
   claim full.resumed() == state.resumed().topped_up(more)
 
-  prove every i, it in state.standings { full.standings[i].is_skipped() == it.is_skipped() }
   prove every i, it in state.standings {
     full.is_furthest_back(full.standings[i]) == state.is_furthest_back(it)
   }

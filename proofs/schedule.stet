@@ -13,11 +13,6 @@ spec fn Lane.is_bounded(self) -> Bool {
   @source.weight <= max_total_weight and 0 <= @progress.turns <= max_total_weight << 56
 }
 
-proof fn is_bounded(schedule: Schedule, index: Int) {
-  require schedule.is_valid() and 0 <= index < schedule.lanes.size
-  claim schedule.lanes[index].is_bounded()
-}
-
 proof fn pace_is_possible(pace: Progress, weight: Size, position: Size) {
   require pace.weight > 0 and 0 <= pace.turns <= pace.weight * position
   claim 0 <= pace.turns * weight / pace.weight <= max(weight, 1) * position
