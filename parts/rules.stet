@@ -149,28 +149,30 @@ spec fn Standing.level_with(self, pace: Standing) -> Standing {
 }
 
 // It has forfeited a turn, and has just been refilled.
-spec fn Standing.is_back(self) -> Bool { @awaits_refill and not @is_skipped() }
+spec fn Standing.is_refilled(self) -> Bool { @awaits_refill and not @is_skipped() }
 
-spec fn State.is_furthest_back(self, standing: Standing) -> Bool {
-  standing.is_back() and every other in @standings {
-    not other.is_back()
+spec fn State.is_leading_refilled(self, standing: Standing) -> Bool {
+  standing.is_refilled() and every other in @standings {
+    not other.is_refilled()
       or other.turns * standing.source.weight <= standing.turns * other.source.weight
   }
 }
 
-spec fn State.furthest_back(self) -> Int? { @standings.find_where(it => @is_furthest_back(it)) }
+spec fn State.leading_refilled(self) -> Int? {
+  @standings.find_where(it => @is_leading_refilled(it))
+}
 
-spec fn Standing.resumed_with(self, back: Standing?) -> Standing {
-  turns = if back is some(pace) and @source.min_gap > 0 { @turns_to_match(pace) } else { @turns }
+spec fn Standing.resumed_with(self, leader: Standing?) -> Standing {
+  turns = if leader is some(pace) and @source.min_gap > 0 { @turns_to_match(pace) } else { @turns }
   Standing { ..self, turns, awaits_refill: @awaits_refill and @is_skipped() }
 }
 
-// The state at the start of a batch, in which no spaced source is behind one that's back.
+// The state at the start of a batch, in which no spaced source is behind a refilled one.
 pub spec fn State.resumed(self) -> State {
   claim result.standings.size == @standings.size
 
-  back: Standing? = if @furthest_back() is some(index) { @standings[index] } else { none }
-  State { position: @position, standings: @standings.map(it => it.resumed_with(back)) }
+  leader: Standing? = if @leading_refilled() is some(index) { @standings[index] } else { none }
+  State { position: @position, standings: @standings.map(it => it.resumed_with(leader)) }
 }
 
 // The state once this position has been filled, or the same state if it can't be.

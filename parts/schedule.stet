@@ -106,10 +106,10 @@ fn Schedule.resume(edit self) {
   claim @is_valid() and @position == old @position
   claim @state() == (old self).state().resumed()
 
-  back = @furthest_back() else return
-  pace = @lanes[back].progress
+  leader = @leading_refilled() else return
+  pace = @lanes[leader].progress
   for edit lane in @lanes {
-    if lane.is_back() { lane.progress.awaits_refill = false }
+    if lane.is_refilled() { lane.progress.awaits_refill = false }
     if lane.source.min_gap > 0 {
       proof pace_is_possible(pace, lane.source.weight, @position)
       lane.progress.turns = max(lane.progress.turns, pace.turns_at(lane.source.weight))
@@ -117,7 +117,7 @@ fn Schedule.resume(edit self) {
   }
 }
 
-fn Lane.is_back(self) -> Bool { @progress.awaits_refill and not @is_skipped() }
+fn Lane.is_refilled(self) -> Bool { @progress.awaits_refill and not @is_skipped() }
 
 fn Lane.is_ahead_of(self, other: Lane) -> Bool {
   proved require @is_bounded() and other.is_bounded()
@@ -125,22 +125,22 @@ fn Lane.is_ahead_of(self, other: Lane) -> Bool {
   @progress.turns * other.source.weight > other.progress.turns * @source.weight
 }
 
-// Of the sources that are back, returns the first that has the most cycles' worth of turns.
-fn Schedule.furthest_back(self) -> Size? {
+// Of the refilled sources, returns the first that has the most cycles' worth of turns.
+fn Schedule.leading_refilled(self) -> Size? {
   proved require @is_valid()
-  claim result == @state().furthest_back()
-  claim result is not none or @state().has_none_back()
+  claim result == @state().leading_refilled()
+  claim result is not none or @state().has_none_refilled()
 
-  var furthest: Size? = none
+  var leader: Size? = none
   for index, lane in @lanes {
-    invariant @state().is_furthest_back_among_first(index, furthest)
+    invariant @state().leads_refilled_among_first(index, leader)
 
-    if not lane.is_back() { continue }
-    proof back_so_far_with_one_more(@state(), index, furthest)
-    if furthest is not some(leader) or lane.is_ahead_of(@lanes[leader]) { furthest = index }
+    if not lane.is_refilled() { continue }
+    proof a_new_leader_leads_them_all(@state(), index, leader)
+    if leader is not some(best) or lane.is_ahead_of(@lanes[best]) { leader = index }
   }
 
-  furthest
+  leader
 }
 
 // Gives the next position to a source that has an item.

@@ -34,10 +34,10 @@ proof fn same_resumption(state: State, more: [List<Int>]) {
   claim full.resumed() == state.resumed().topped_up(more)
 
   prove every i, it in state.standings {
-    full.is_furthest_back(full.standings[i]) == state.is_furthest_back(it)
+    full.is_leading_refilled(full.standings[i]) == state.is_leading_refilled(it)
   }
 
-  prove full.furthest_back() == state.furthest_back()
+  prove full.leading_refilled() == state.leading_refilled()
 }
 
 proof fn same_source_is_due(state: State, more: [List<Int>]) {

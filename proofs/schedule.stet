@@ -55,32 +55,32 @@ spec fn Schedule.follows_from(self, first: Schedule, sources: [Size]) -> Bool {
     }
 }
 
-// Whether `furthest` is the first of those furthest ahead, among the first `count` that are back.
-spec fn State.is_furthest_back_among_first(self, count: Int, furthest: Size?) -> Bool {
+// Whether `so_far` is the first of the refilled sources furthest ahead, among the first `count`.
+spec fn State.leads_refilled_among_first(self, count: Int, so_far: Size?) -> Bool {
   if count > @standings.size { return false }
-  index = furthest else return every i in 0..count { not @standings[i].is_back() }
-  index < count and @standings[index].is_back() and every i in 0..count {
+  index = so_far else return every i in 0..count { not @standings[i].is_refilled() }
+  index < count and @standings[index].is_refilled() and every i in 0..count {
     lead = @standings[i].lead_over(@standings[index])
-    not @standings[i].is_back() or lead < 0 or (lead == 0 and i >= index)
+    not @standings[i].is_refilled() or lead < 0 or (lead == 0 and i >= index)
   }
 }
 
 // A source that's ahead of the furthest so far is ahead of all the earlier ones.
-proof fn back_so_far_with_one_more(state: State, index: Size, furthest: Size?) {
+proof fn a_new_leader_leads_them_all(state: State, index: Size, so_far: Size?) {
   spec next = state.standings[index]
 
-  require index < state.standings.size and state.is_furthest_back_among_first(index, furthest)
-  require next.is_back()
-    and every it in state.standings { not it.is_back() or it.source.weight > 0 }
+  require index < state.standings.size and state.leads_refilled_among_first(index, so_far)
+  require next.is_refilled()
+    and every it in state.standings { not it.is_refilled() or it.source.weight > 0 }
 
-  claim if furthest is some(leader) and next.lead_over(state.standings[leader]) > 0 {
-    state.is_furthest_back_among_first(index + 1, index)
+  claim if so_far is some(leader) and next.lead_over(state.standings[leader]) > 0 {
+    state.leads_refilled_among_first(index + 1, index)
   }
 
-  if furthest is some(leader) and next.lead_over(state.standings[leader]) > 0 {
+  if so_far is some(leader) and next.lead_over(state.standings[leader]) > 0 {
     best = state.standings[leader]
     prove every i in 0..index {
-      if state.standings[i].is_back() { state.standings[i].lead_over(next) < 0 }
+      if state.standings[i].is_refilled() { state.standings[i].lead_over(next) < 0 }
     } by {
       fractions_are_ordered(
         state.standings[i].turns,
