@@ -53,7 +53,8 @@ are optional.
 
 It fails if the number of lists is wrong, or the cursor doesn't suit the plan: it's from other
 weights or gaps, or a newly reserved position is too close to its source's latest item. A cursor
-isn't signed, so a client that's given one could edit it to shift its own feed.
+isn't signed, so a client that's given one could edit it to shift its own feed, even to the point of
+leaving out a source such as promotions. If that matters, keep it on the server or sign it.
 
 A batch takes time in proportion to its size times the number of sources, plus the size of the
 lists. Two million items from four sources take about 0.2 s. For small pages, pass in a few pages'
@@ -93,7 +94,8 @@ parts/ratio_laws.stet.
   with `:none_permitted` while a source with a weight and no gap has items.
 - Without placement rules, and while the lists last, each full cycle from the start holds exactly
   the weighted counts.
-- A reserved position goes to its source, unless that has run out and its policy is `:skip`.
+- A reserved position goes to its source, unless that has run out and its policy is `:skip`. The
+  blend may end before it gets that far.
 - No two items of a source are closer than its gap, with or without refills.
 - Blending the leftovers from the cursor gives the same items, sources, leftovers and cursor as
   blending once.
@@ -116,8 +118,8 @@ No proof covers running out of memory.
 ## What's only tested
 - A refilled `:skip` source that has placement rules of its own doesn't flood the blend. As `a`, it
   keeps the bound above, not counting its reserved positions. If it has a gap, that's for stretches
-  that begin after an item of `b` that came while it was skipped. No bound is stated or tested for a
-  `b` that has placement rules.
+  that begin after an item of `b` that came while it was skipped. The bound isn't promised for a `b`
+  that has placement rules.
 - A refilled `:skip` source without placement rules gets its share back. If it missed a whole turn,
   then from its refill on, every other source keeps the bound against it, not counting reserved
   positions.
@@ -125,7 +127,8 @@ No proof covers running out of memory.
 - A source with a gap isn't left out because another has reserved more than its share.
 - Which error a refusal gives, the numbers in it and its text.
 - The layout of a cursor's JSON.
-- That two million items are blended. The times above were measured by hand.
+- That two million items are blended, and that a page isn't slowed by how many positions the plan
+  reserves. The times above were measured by hand.
 
 The tests also compare generated plans, batches and refills with a slow model, for up to six sources
 with weights and gaps up to 100.
