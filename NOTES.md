@@ -45,3 +45,4 @@
   to as many cycles' worth of turns as that source has, rounded down.
 - An empty text is a key like any other.
 - Positions that were filled without keys count toward a memory.
+- A saved cursor doesn't load if it has a key at a position that it hasn't passed.

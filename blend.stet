@@ -7,7 +7,7 @@ must not panic
 
 import json { Json }
 
-part parts/plan, parts/cursor, parts/schedule, parts/shares
+part parts/plan, parts/cursor, parts/schedule, parts/shares, parts/by_key, parts/memory
 part parts/rules, parts/laws, parts/ratio_laws
 part proofs/schedule, proofs/shares, proofs/placement, proofs/batches, proofs/refills
 part proofs/cycles, proofs/ratios
@@ -42,7 +42,8 @@ BlendError is Shown {
 // Blends one list for each of the plan's sources, into a batch of at most `limit` items.
 //
 // To continue, call it again with the batch's `leftovers`, and its `next` as `from`. You can append
-// new items to the leftovers first.
+// new items to the leftovers first. Items are never compared, so see `blend_by_key` if one can be
+// in two lists.
 pub fn Plan.blend<T: Owned>(
   self,
   take lists: List<List<T>>,
@@ -78,7 +79,7 @@ pub fn Plan.blend<T: Owned>(
   schedule.resume()
   (sources, ending) = schedule.run(limit)
   items = deal(edit lists, sources)
-  next = schedule.cursor()
+  next = schedule.cursor(cursor.shown)
   prove schedule.state() == @state(next, lists)
   Batch { items, sources, leftovers: lists, next, ending }
 }

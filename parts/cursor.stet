@@ -6,14 +6,20 @@ part of blend
 // that says otherwise is refused, so that counting on from it can't overflow.
 const farthest_start = 1 << 55
 
-// Where a blend has got to. It holds no items, and its size depends only on the number of sources.
+// Where a blend has got to. It holds no items, but it does hold the keys that it remembers.
 pub type Cursor {
   pub readonly position: Size,  // How many items all the earlier batches had.
   progress: List<Progress>,
+  shown: List<ShownKey> = [],  // Oldest first.
 }
+  claim every it in @shown { it.position < @position }
 
 pub Cursor is Equal
-pub Cursor is Json
+
+// A cursor without keys is saved just as it was before there were any.
+pub Cursor is Json { omits_defaults = true }
+
+data ShownKey { key: Text, position: Size }
 
 // One source's part of a cursor.
 data Progress {

@@ -21,8 +21,10 @@ fn Schedule.new(plan: Plan, cursor: Cursor, sizes: [Size]) -> Schedule {
   Schedule { position: cursor.position, lanes }
 }
 
-fn Schedule.cursor(self) -> Cursor {
-  Cursor { position: @position, progress: @lanes.map(lane => lane.progress) }
+fn Schedule.cursor(self, take shown: List<ShownKey>) -> Cursor {
+  proved require every it in shown { it.position < @position }
+
+  Cursor { position: @position, progress: @lanes.map(lane => lane.progress), shown }
 }
 
 // Fills positions until it can't or has filled `limit`, and returns the source of each.

@@ -1,4 +1,4 @@
-import blend { Plan, Source }
+import blend { Batch, Plan, Source }
 import ./helpers { lists_of, pattern, weighted }
 
 test "a batch can end in the middle of a cycle, and the next one picks up there" {
@@ -32,6 +32,13 @@ test "a cursor can be used again, to retry a batch" {
   for _ in 0..2 {
     expect pattern(plan.blend(first.leftovers, from: first.next)) == "baaba"
   }
+}
+
+// Callers do this to move the fields, and a new field would stop their code from compiling.
+test "a batch can be taken apart" {
+  Batch { items, sources, leftovers, next, ending } = weighted([1]).blend(lists_of([2]), limit: 1)
+  expect items == ["a0"] and sources == [0] and leftovers == [["a1"]]
+  expect next.position == 1 and ending == :full
 }
 
 test "a cursor from other weights is refused" {

@@ -1,4 +1,4 @@
-import blend { Batch, Plan, Source, WhenEmpty }
+import blend { Batch, KeyedBatch, Plan, Source, WhenEmpty }
 
 // Returns lists of these sizes, whose items are "a0", "a1" and so on, then "b0", "b1" and so on.
 pub fn lists_of(sizes: [Size]) -> List<List<Text>> {
@@ -13,3 +13,22 @@ fn letter(source: Size) -> Text { "{Char(u8(97 + source))}" }
 pub fn weighted(weights: [Size], when_empty: WhenEmpty = :stop) -> Plan {
   Plan.new(weights.map(weight => Source { weight, when_empty }))
 }
+
+// Returns a list for each word, with an item for each of its letters.
+pub fn letters(words: [Str]) -> List<List<Text>> {
+  words.map(word => word.char_list().map(it => "{it}"))
+}
+
+// An item's key is its first letter, and one that begins with * has none.
+pub fn key_of(item: Text) -> Text? {
+  if item.starts_with("*") { none } else { item.first_bytes(1) }
+}
+
+// Spells where each item went, with "A" for the first source.
+pub fn spelled(batch: KeyedBatch<Text>) -> Text {
+  sources = batch.sources.map(letter).join("").upper_ascii()
+  (dropped, left) = (piles(batch.dropped), piles(batch.leftovers))
+  "{batch.items.join("")} from {sources}, dropped {dropped}, left {left}"
+}
+
+fn piles(lists: [List<Text>]) -> Text { lists.map(list => list.join("")).join("|") }

@@ -1,7 +1,7 @@
 import blend { Cursor, Plan, Source, max_total_weight }
 import json
 import ./drawing { Drawn, Many, Some, sources_of }
-import ./helpers { lists_of, pattern, weighted }
+import ./helpers { key_of, letters, lists_of, pattern, spelled, weighted }
 
 fn feed() -> Plan {
   Plan.new([
@@ -63,6 +63,26 @@ test "a source can forfeit more turns than 32 bits hold, and still be saved" {
   cursor = plan.blend(lists_of([0, 11])).next
   expect json.encode(cursor).contains(`"turns":"9999999990"`)
   expect plan.blend(lists_of([0, 0]), from: json.decode<Cursor>(json.encode(cursor))).next == cursor
+}
+
+const saved_with_keys =
+  saved.trim_suffix("}") + `,"shown":[{"key":"a","position":0},{"key":"x","position":1}]}`
+
+test "a cursor's keys are saved with their positions" {
+  cursor = feed().blend_by_key(letters(["ab", "axy"]), key_of, limit: 2).next
+  expect json.encode(cursor) == saved_with_keys
+  expect json.decode<Cursor>(saved_with_keys) == cursor
+}
+
+test "a cursor that was saved before there were keys remembers none" {
+  loaded = json.decode<Cursor>(if each(true, false) { saved } else { in_first_layout(saved) })
+  expect spelled(feed().blend_by_key(letters(["axab", ""]), key_of, from: loaded))
+    == "axb from AAA, dropped a|, left |"
+}
+
+test "a cursor with a key in the future doesn't load" {
+  forged = saved_with_keys.replace(`"x","position":1`, `"x","position":2`)
+  expect json.decode<Cursor>(forged) fails json.Error { .. }
 }
 
 test "a cursor can be saved before every page" (
