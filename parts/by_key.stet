@@ -16,12 +16,16 @@ pub data KeyedBatch<T: Owned> {
 // Blends as `blend` does, except that a source whose turn it is first drops the repeats at the
 // front of its list. An item is a repeat if its key has been shown, in this batch or an earlier
 // one. One whose key is none never is.
+//
+// With a `memory`, only the keys of that many last positions count, and the batch's `next` holds
+// only those. Without one, no key is forgotten, and the cursor keeps growing.
 pub fn Plan.blend_by_key<T: Owned>(
   self,
   take lists: List<List<T>>,
   key_of: pure fn(T) -> Text?,
   limit: Size? = none,
   from: Cursor? = none,
+  memory: Size? = none,
 ) -> KeyedBatch<T> fails BlendError {
   if lists.size != @sources.size { fail :wrong_list_count(lists.size, @sources.size) }
   cursor = from else @start()
@@ -29,9 +33,10 @@ pub fn Plan.blend_by_key<T: Owned>(
 
   var schedule = Schedule.new(self, cursor, lists.map(list => list.size))
   schedule.resume()
-  var memory = Memory.new(cursor), piles = Piles.new(lists)
-  ending = schedule.run_by_key(edit piles, edit memory, key_of, limit)
-  piles.into_batch(schedule.cursor(take memory.shown), ending)
+  var keys = Memory.new(cursor, memory), piles = Piles.new(lists)
+  ending = schedule.run_by_key(edit piles, edit keys, key_of, limit)
+  next = schedule.cursor(keys.into_keys(schedule.position))
+  piles.into_batch(next, ending)
 }
 
 // Fills positions until it can't or has filled `limit`.
@@ -69,7 +74,7 @@ fn Schedule.drop_repeats<T: Owned>(
 ) {
   while @lanes[due].remaining > 0
       and key_of(piles.front(due)) is some(key)
-      and memory.is_repeat(key) {
+      and memory.is_repeat(key, @position) {
     @lanes[due].remaining -= 1
     piles.drop(due)
   }

@@ -3,19 +3,33 @@
 part of blend
 
 type Memory {
-  shown: List<ShownKey>,  // Oldest first, as the cursor keeps them.
-  index: Set<Text>,
+  span: Size?,              // For how many positions a key is remembered. With none, it's for good.
+  shown: List<ShownKey>,    // Oldest first. Those that are too old stay until the batch ends.
+  latest: Map<Text, Size>,  // Where each of those keys was last shown.
 }
 
-fn Memory.new(cursor: Cursor) -> Memory {
-  var index = Set<Text>()
-  for it in cursor.shown { index.add(it.key) }
-  Memory { shown: cursor.shown, index }
+fn Memory.new(cursor: Cursor, span: Size?) -> Memory {
+  var memory = Memory { span, shown: [], latest: Map() }
+  for it in cursor.shown { memory.add(it.key, it.position) }
+  memory
 }
-
-fn Memory.is_repeat(self, key: Str) -> Bool { @index.has(key) }
 
 fn Memory.add(edit self, take key: Text, position: Size) {
-  @index.add(key)
+  edit latest = @latest.get_or_insert(key, position)
+  latest = max(latest, position)
   @shown.push(ShownKey { key, position })
+}
+
+// Returns the earliest position whose key counts at this one.
+fn Memory.horizon(self, position: Size) -> Int { position - (@span else return 0) }
+
+fn Memory.is_repeat(self, key: Str, position: Size) -> Bool {
+  @latest.get(key) is some(latest) and latest >= @horizon(position)
+}
+
+// Returns the keys for a cursor at this position.
+fn Memory.into_keys(take self, position: Size) -> List<ShownKey> {
+  horizon = @horizon(position)
+  @shown.retain(it => it.position >= horizon)
+  take @shown
 }

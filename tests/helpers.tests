@@ -1,4 +1,5 @@
-import blend { Batch, KeyedBatch, Plan, Source, WhenEmpty }
+import blend { Batch, Cursor, KeyedBatch, Plan, Source, WhenEmpty }
+import json { Json }
 
 // Returns lists of these sizes, whose items are "a0", "a1" and so on, then "b0", "b1" and so on.
 pub fn lists_of(sizes: [Size]) -> List<List<Text>> {
@@ -32,3 +33,11 @@ pub fn spelled(batch: KeyedBatch<Text>) -> Text {
 }
 
 fn piles(lists: [List<Text>]) -> Text { lists.map(list => list.join("")).join("|") }
+
+data SavedKey { key: Text, position: Size }
+data SavedCursor is Json { shown: List<SavedKey> = [] }
+
+// Returns each key that a saved cursor reveals, with its position.
+pub fn saved_keys(cursor: Cursor) -> List<(Text, Size)> {
+  json.decode<SavedCursor>(json.encode(cursor)).shown.map(it => (it.key, it.position))
+}
