@@ -1,6 +1,7 @@
-// Makes plans from generated values.
+// Makes plans and lists from generated values.
 
 import blend { Source, WhenEmpty }
+import random
 
 pub type Few = Int where 0 <= it <= 4
 pub type Some = Int where 0 <= it <= 24
@@ -55,4 +56,17 @@ pub fn sources_of(drawn: [Drawn], owners: [Some]) -> List<Source> {
 fn Drawn.has_slot(self, position: Int) -> Bool {
   slots = @slots else return false
   position >= slots.first and (position - slots.first) % (slots.between + 1) == 0
+}
+
+// How lists repeat each other. Their items have one of `letters` keys at random, or none.
+pub data Overlap { letters: Some, seed: u8 }
+
+// Returns lists of these sizes. Each item begins with its key, and no two are equal, even in the
+// lists of different rounds.
+pub fn Overlap.lists(self, sizes: [Size], round: Size = 0) -> List<List<Text>> {
+  var rng = random.new(u64(@seed + 256 * round))
+  List.filled_by(sizes.size, source => List.filled_by(sizes[source], i => {
+    key = "*abcdefghijklmnopqrstuvwxyz"[rng.below(@letters + 2)]
+    "{Char(key)} {round}/{source}/{i}"
+  }))
 }

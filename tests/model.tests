@@ -1,8 +1,9 @@
 // Compares the package with a slow model, which works each position out from the blend so far.
 
-import blend { Ending, Plan, Source }
-import ./drawing { Cramped, Drawn, Few, Many, Slots, Some, sources_of, widened }
-import ./helpers { lists_of }
+import blend { Cursor, Ending, Plan, Source }
+import json
+import ./drawing { Cramped, Drawn, Few, Many, Overlap, Slots, Some, sources_of, widened }
+import ./helpers { key_of, lists_of, saved_keys }
 
 type Model {
   sources: List<Source>,
@@ -11,7 +12,11 @@ type Model {
   away: Set<Int> = Set(),  // The sources that have forfeited a turn since they last had items.
   items: List<Text> = [],
   history: List<Size> = [],
+  keys: List<Text?> = [],            // The key that's remembered for each position.
+  dropped: List<(Size, Text)> = [],  // What the latest batch dropped, each with its source.
 }
+
+type Keying = without_keys | by_key(memory: Some?)
 
 fn Model.turns(self, source: Int) -> Int { @history.count(it => it == source) + @forfeited[source] }
 
@@ -60,8 +65,13 @@ fn Model.forfeit_up_to(edit self, source: Int, pace: Int) -> Bool {
   @turns(source) > before
 }
 
+fn Model.is_repeat(self, item: Text, keying: Keying) -> Bool {
+  :by_key(memory) = keying else return false
+  key_of(item) is not none and @keys.last_items(memory else @keys.size).has(key_of(item))
+}
+
 // Adds one item, or says why it can't.
-fn Model.step(edit self) -> Ending? {
+fn Model.step(edit self, keying: Keying) -> Ending? {
   all = List.filled_by(@sources.size, source => source)
   owners = all.filter(it => @sources[it].reserved.has(@history.size) and not @is_skipped(it))
   permitted = all.filter(it => @is_permitted(it))
@@ -69,29 +79,42 @@ fn Model.step(edit self) -> Ending? {
   furthest = permitted.filter(it => @behind(it, permitted) == most_behind)
 
   source = (owners + furthest).first() else return :none_permitted
+  while @lists[source].first() is some(item) and @is_repeat(item, keying) {
+    @dropped.push((source, @lists[source].remove(0)))
+  }
+
+  if @is_skipped(source) { return @step(keying) }
   if @lists[source].is_empty() { return :ran_out(source) }
 
   for other in all.filter(it => owners.is_empty() and @is_skipped(it)) {
     if @forfeit_up_to(other, source) { @away.add(other) }
   }
 
+  @keys.push(if keying is :by_key(_) { key_of(@lists[source][0]) } else { none })
   @items.push(@lists[source].remove(0))
   @history.push(source)
   none
 }
 
-fn Model.fill(edit self, limit: Size) -> Ending {
+fn Model.fill(edit self, limit: Size, keying: Keying = :without_keys) -> Ending {
+  @dropped.clear()
   all = List.filled_by(@sources.size, source => source)
   for back in all.filter(it => @away.has(it) and not @is_skipped(it)) {
     _ = @away.swap_remove(back)
     for spaced in all.filter(it => @sources[it].min_gap > 0) { _ = @forfeit_up_to(spaced, back) }
   }
 
+  var ending = Ending.full
   for _ in 0..limit {
-    if @step() is some(ending) { return ending }
+    ending = @step(keying) else continue
+    break
   }
 
-  :full
+  if keying is :by_key(some(memory)) {
+    for position in 0..@keys.size - memory { @keys[position] = none }
+  }
+
+  ending
 }
 
 fn check_against_model(drawn: [Drawn], owners: [Some], limits: [Many]) {
@@ -154,6 +177,66 @@ test "a feed of 80, 15 and 5 agrees with the model" {
   }
 
   check_against_model([posts, suggestions, promotions], [], [50; 8])
+}
+
+data Page { limit: Some, keying: Keying, is_refilled: Bool }
+
+fn check_keys_against_model(drawn: [Drawn], owners: [Some], overlap: Overlap, pages: [Page]) {
+  sources = sources_of(drawn, owners)
+  plan = Plan.new(sources)
+  var lists = overlap.lists(drawn.map(it => it.size)), cursor = plan.start()
+  var model = Model { sources, lists, forfeited: List.filled(drawn.size, 0) }
+
+  for number, page in pages {
+    ending = model.fill(page.limit, page.keying)
+    start = cursor.position
+    expected = (model.items[start..], model.history[start..], model.lists[..], ending)
+    if page.keying is :by_key(memory) {
+      batch = plan.blend_by_key(lists, key_of, page.limit, cursor, memory)
+      expect (batch.items[..], batch.sources[..], batch.leftovers[..], batch.ending) == expected
+      expect batch.dropped
+        == List.filled_by(sources.size, i => model.dropped.filter(it => it.0 == i).map(it => it.1))
+      cursor = batch.next
+    } else {
+      batch = plan.blend(lists, page.limit, cursor)
+      expect (batch.items[..], batch.sources[..], batch.leftovers[..], batch.ending) == expected
+      cursor = batch.next
+    }
+
+    var remembered = List<(Text, Size)>()
+    for position, it in model.keys {
+      if it is some(key) { remembered.push((key, position)) }
+    }
+
+    expect saved_keys(cursor) == remembered
+    cursor = json.decode<Cursor>(json.encode(cursor))
+
+    if page.is_refilled {
+      for source, more in overlap.lists(drawn.map(it => it.refill), number + 1) {
+        model.lists[source] += more
+      }
+    }
+
+    lists = model.lists
+  }
+}
+
+test "batches by key agree with the model, whatever their memories" (
+  drawn: List<Cramped>,
+  owners: List<Some>,
+  overlap: Overlap,
+  pages: List<Page>,
+) {
+  check_keys_against_model(drawn.first_items(5).map(widened), owners, overlap, pages.first_items(8))
+}
+
+test "with large weights and long gaps, batches by key agree with the model" (
+  drawn: List<Drawn>,
+  owners: List<Some>,
+  overlap: Overlap,
+  pages: List<Page>,
+) {
+  check_keys_against_model(drawn.first_items(6), owners, overlap, pages.first_items(8))
 }
 
 fn check_against_blending_once(drawn: [Drawn], owners: [Some], limits: [Many]) {
