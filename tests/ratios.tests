@@ -2,8 +2,8 @@
 // count what came out, and know nothing of turns or of how they're forfeited.
 
 import blend { Plan, Source }
-import ./drawing { Cramped, Drawn, Few, Many, Some, sources_of, widened }
-import ./helpers { lists_of, pattern }
+import ./drawing { Cramped, Drawn, Few, Many, Overlap, Some, sources_of, widened }
+import ./helpers { key_of, lists_of, pattern }
 
 // A call with new lists. A source whose size is none has more items than the page can use.
 data Page { limit: Many, sizes: [Some?; 6] }
@@ -23,6 +23,29 @@ fn run(sources: [Source], pages: [Page]) -> List<Filled> {
     }
 
     cursor = batch.next
+  }
+
+  history
+}
+
+// The same by key. It fills one position at a time, to see when dropping has emptied a list.
+fn run_by_key(sources: [Source], pages: [Page], overlap: Overlap) -> List<Filled> {
+  plan = Plan.new(sources)
+  var cursor = plan.start(), history = List<Filled>()
+  for round, page in pages {
+    sizes = page.sizes[..sources.size]
+    var lists = overlap.lists(sizes.map(size => Size(size else 10)), round)
+    for i, size in sizes {
+      if size is none { lists[i].grow_by(page.limit, "*") }
+    }
+
+    for _ in 0..page.limit {
+      batch = plan.blend_by_key(lists, key_of, limit: 1, from: cursor)
+      (lists, cursor) = (batch.leftovers, batch.next)
+      [source] = batch.sources else break
+      is_empty = List.filled_by(lists.size, i => i != source and lists[i].is_empty())
+      history.push(Filled { source, is_empty })
+    }
   }
 
   history
@@ -64,8 +87,9 @@ fn check_spaced_pair(sources: [Source], history: [Filled], a: Size, b: Size) {
   }
 }
 
-fn check_ratios(sources: [Source], pages: [Page]) {
-  history = run(sources, pages)
+fn check_ratios(sources: [Source], pages: [Page]) { check_history(sources, run(sources, pages)) }
+
+fn check_history(sources: [Source], history: [Filled]) {
   for b, plain in sources {
     if plain.weight == 0 or plain.min_gap > 0 or not plain.reserved.is_empty() { continue }
     for a, other in sources {
@@ -85,6 +109,19 @@ test "small plans keep their ratios as lists come and go" (
   pages: List<Page>,
 ) {
   check_ratios(sources_of(drawn.first_items(5).map(widened), owners), pages.first_items(8))
+}
+
+test "the items that are shown by key keep their ratios, as lists of repeats come and go" (
+  weights: (Few, Few),
+  drawn: List<Cramped>,
+  owners: List<Some>,
+  overlap: Overlap,
+  pages: List<Page>,
+) {
+  var sources = sources_of(drawn.first_items(3).map(widened), owners)
+  sources.insert(0, Source { ..posts, weight: weights.0 + 1 })
+  sources.push(Source { ..posts, weight: weights.1 + 1 })
+  check_history(sources, run_by_key(sources, pages.first_items(6), overlap))
 }
 
 const posts = Source { weight: 80, when_empty: :skip }
@@ -202,4 +239,16 @@ test "posts get their share back after a short drought, in a feed whose suggesti
 
   // Sharing 900 positions by 80 to 15 gives 757.9 and 142.1.
   expect (rest.count("a"), rest.count("b"), rest.count("c")) == (758, 142, 100)
+}
+
+test "posts get their share back after pages on which they had only repeats" {
+  plan = Plan.new([posts, Source { ..suggestions, min_gap: each(0, 2) }, promotions])
+  var cursor = plan.blend_by_key([["p"], [], []], key_of).next
+  fresh: List<Text> = List.filled(100, "*")
+  for _ in 0..50 {
+    cursor = plan.blend_by_key([["p"], fresh, fresh], key_of, 20, cursor).next
+  }
+
+  page = plan.blend_by_key([fresh, fresh, fresh], key_of, 100, cursor).sources
+  for source, weight in [80, 15, 5] { expect (page.count(it => it == source) - weight).abs() <= 1 }
 }
