@@ -8,9 +8,9 @@ must not panic
 import json { Json }
 
 part parts/plan, parts/cursor, parts/schedule, parts/shares, parts/by_key, parts/memory
-part parts/rules, parts/laws, parts/ratio_laws
+part parts/rules, parts/key_rules, parts/laws, parts/ratio_laws
 part proofs/schedule, proofs/shares, proofs/placement, proofs/batches, proofs/refills
-part proofs/cycles, proofs/ratios
+part proofs/cycles, proofs/ratios, proofs/by_key
 
 // A source is named by its index in the plan, which is also the index of its list.
 pub data Batch<T: Owned> {
@@ -56,6 +56,9 @@ pub fn Plan.blend<T: Owned>(
       and (from is not some(given) or (given.position <= 1 << 55 and given.suits(self))))
 
   claim if succeeds { result.next.suits(self) }
+
+  // It passes on the cursor's keys.
+  claim if succeeds { result.next.sightings() == (from else @start()).sightings() }
 
   claim if succeeds {
     is_dealt(old lists, result.sources, result.items, result.leftovers)

@@ -34,7 +34,7 @@ data Progress {
 
 // Returns the cursor of a blend that has no items yet.
 pub fn Plan.start(self) -> Cursor {
-  claim result.position == 0 and result.suits(self)
+  claim result.position == 0 and result.suits(self) and result.sightings().size == 0
   claim every it in result.progress {
     it.turns == 0 and it.last_position is none and not it.awaits_refill
   }

@@ -44,14 +44,26 @@ fn Schedule.run(edit self, limit: Size?) -> (List<Size>, Ending) {
     due = owner else @furthest_behind() else return (sources, :none_permitted)
     prove before.due() == due
     if @lanes[due].remaining == 0 { return (sources, :ran_out(due)) }
-    if owner is none { @forfeit_skipped_turns(due) }
-    @advance(due)
-    prove @state() == before.next()
+    @take_turn(due, is_reserved: owner is not none)
     proof one_item_fewer(earlier, self, due)
     sources.push(due)
   }
 
   (sources, :full)
+}
+
+inline fn Schedule.take_turn(edit self, due: Size, is_reserved: Bool) {
+  proved require @is_valid() and @position < 1 << 56
+  proved require @state().due() == due and @lanes[due].remaining > 0
+  proved require is_reserved == (@state().owner() is not none)
+  claim @is_valid() and @has_sources_of(old self) and @position == old @position + 1
+  claim @state() == (old self).state().next()
+  claim every i, lane in old @lanes {
+    @lanes[i].remaining == lane.remaining - if i == due { 1 } else { 0 }
+  }
+
+  if not is_reserved { @forfeit_skipped_turns(due) }
+  @advance(due)
 }
 
 fn Lane.is_skipped(self) -> Bool { @remaining == 0 and @source.when_empty == :skip }
@@ -155,4 +167,17 @@ fn Schedule.advance(edit self, chosen: Size) {
   lane.progress.turns += 1
   lane.progress.last_position = @position
   @position += 1
+}
+
+fn Schedule.is_empty(self, source: Size) -> Bool {
+  proved require source < @lanes.size
+
+  @lanes[source].remaining == 0
+}
+
+// Takes an item from a source, without using a position or a turn.
+fn Schedule.drop(edit self, source: Size) {
+  proved require source < @lanes.size and @lanes[source].remaining > 0
+
+  @lanes[source].remaining -= 1
 }

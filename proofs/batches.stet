@@ -68,6 +68,7 @@ proof fn cursors_match(plan: Plan, a: Batch<Int>, b: Batch<Int>) {
   require a.next.suits(plan) and b.next.suits(plan)
   require a.leftovers.size == plan.sources.size and b.leftovers.size == plan.sources.size
   require plan.state(a.next, a.leftovers) == plan.state(b.next, b.leftovers)
+  require a.next.sightings() == b.next.sightings()
   claim a.next == b.next
 }
 

@@ -40,10 +40,18 @@ proof fn same_resumption(state: State, more: [List<Int>]) {
   prove full.leading_refilled() == state.leading_refilled()
 }
 
-proof fn same_source_is_due(state: State, more: [List<Int>]) {
-  spec full = state.topped_up(more)
+// The two differ only in how many items their sources have, and skip the same ones.
+spec fn State.is_like(self, other: State) -> Bool {
+  @position == other.position
+    and @standings.size == other.standings.size
+    and every i, it in @standings {
+      other.standings[i] == Standing { ..it, remaining: other.standings[i].remaining }
+        and other.standings[i].is_skipped() == it.is_skipped()
+    }
+}
 
-  require state.can_wait_for(more)
+proof fn same_source_is_due(state: State, full: State) {
+  require state.is_like(full)
 
   claim full.owner() == state.owner() and full.due() == state.due()
 
@@ -69,7 +77,7 @@ proof fn same_next_state(state: State, more: [List<Int>]) {
   claim state.topped_up(more).due() == state.due() and not state.topped_up(more).is_stopped()
   claim state.topped_up(more).next() == state.next().topped_up(more)
 
-  same_source_is_due(state, more)
+  same_source_is_due(state, state.topped_up(more))
 }
 
 proof fn same_picks(first: State, more: [List<Int>], sources: [Size], count: Int) {

@@ -17,11 +17,13 @@ fn equal_sources(source_count: Size) -> Plan {
 
 fn keys_up_to(size: Size) -> List<Text> { List.filled_by(size, i => "post {i}") }
 
+fn own_key(item: Text) -> Text? { item }
+
 fn shows_four_equal_lists_once(memory: Size?) -> Bool {
   keys = keys_up_to(count)
   lists = List.filled(4, keys)
   started = Clock.monotonic()
-  batch = equal_sources(4).blend_by_key(lists, key => key, memory: memory)
+  batch = equal_sources(4).blend_by_key(lists, own_key, memory: memory)
   time = Clock.monotonic() - started
   Log.line("showed {batch.items.size} items in {time}")
 
@@ -35,14 +37,14 @@ fn shows_four_equal_lists_once(memory: Size?) -> Bool {
 // Returns the best of a few runs that each drop a million repeats of that many keys.
 fn time_to_drop(key_count: Size, memory: Size?) -> Duration {
   (plan, keys) = (equal_sources(1), keys_up_to(key_count))
-  cursor = plan.blend_by_key([keys], key => key).next
+  cursor = plan.blend_by_key([keys], own_key).next
   repeats = List.filled(1_000_000 / key_count, keys).join([])
 
   var best = 1h
   for _ in 0..3 {
     lists: List<List<Text>> = [repeats]
     started = Clock.monotonic()
-    _ = plan.blend_by_key(lists, key => key, from: cursor, memory: memory)
+    _ = plan.blend_by_key(lists, own_key, from: cursor, memory: memory)
     best = min(best, Clock.monotonic() - started)
   }
 
