@@ -1,0 +1,94 @@
+// Lemmas for the laws in parts/key_laws.stet. Each shows that one more item keeps a fact true.
+
+part of blend
+
+proof fn still_accounted_for(dealt: Dealt<Keyed>, source: Int, lists: List<List<Keyed>>) {
+  require dealt.accounts_for(lists) and dealt.has_item(source)
+  claim dealt.showing(source).accounts_for(lists)
+  claim dealt.dropping(source).accounts_for(lists)
+}
+
+proof fn accounted_for_at_last(now: KeyedState<Keyed>, limit: Size?, lists: List<List<Keyed>>) {
+  require now.dealt.accounts_for(lists)
+  decreases now.dealt.items_left()
+  claim now.last(limit, its_key).dealt.accounts_for(lists)
+
+  if now.taker(limit) is some(source) {
+    still_accounted_for(now.dealt, source, lists)
+    accounted_for_at_last(now.next(source, its_key), limit, lists)
+  }
+}
+
+// Each standing has a count of its list's items.
+spec fn KeyedState.is_counted(self) -> Bool {
+  @dealt.lists.size == @state.standings.size <= 1 << 56
+    and @dealt.dropped.size == @state.standings.size
+    and @dealt.sources.size == @dealt.items.size
+    and every i, it in @state.standings { it.remaining == @dealt.lists[i].size }
+}
+
+proof fn still_counted(now: KeyedState<Keyed>, limit: Size?, source: Int) {
+  require now.is_counted() and now.taker(limit) == source
+  claim now.state.due() == source and not now.state.is_stopped()
+  claim now.next(source, its_key).is_counted()
+  claim now.state.next().position == now.state.position + 1
+}
+
+spec fn keys_at(now: KeyedState<Keyed>, so_far: [Text?]) -> [Text?] {
+  so_far + now.dealt.items.map(its_key)
+}
+
+spec fn KeyedState.has_record_of(self, keys: [Text?]) -> Bool {
+  @is_counted() and @state.position == keys.size and is_record_of(@sightings, keys, @memory)
+}
+
+proof fn still_on_record(now: KeyedState<Keyed>, limit: Size?, source: Int, so_far: [Text?]) {
+  spec next = now.next(source, its_key)
+  spec keys = keys_at(now, so_far)
+  spec key = its_key(now.dealt.lists[source][0])
+
+  require now.has_record_of(keys) and now.taker(limit) == source
+
+  claim keys_at(next, so_far) == if now.is_repeat(key) { keys } else { keys + [key] }
+  claim next.has_record_of(keys_at(next, so_far))
+
+  still_counted(now, limit, source)
+}
+
+proof fn no_repeat_at_last(now: KeyedState<Keyed>, limit: Size?, so_far: [Text?]) {
+  spec last = now.last(limit, its_key)
+
+  require now.has_record_of(keys_at(now, so_far))
+    and has_no_repeat(keys_at(now, so_far), now.memory)
+  decreases now.dealt.items_left()
+
+  claim last.has_record_of(keys_at(last, so_far)) and last.memory == now.memory
+  claim has_no_repeat(keys_at(last, so_far), now.memory)
+
+  if now.taker(limit) is some(source) {
+    still_on_record(now, limit, source, so_far)
+    no_repeat_at_last(now.next(source, its_key), limit, so_far)
+  }
+}
+
+spec fn has_dropped_only_repeats(now: KeyedState<Keyed>, limit: Size?, so_far: [Text?]) -> Bool {
+  every list in now.dealt.dropped {
+    every item in list {
+      was_shown(its_key(item), keys_at(now, so_far), so_far.size, limit, now.memory)
+    }
+  }
+}
+
+proof fn only_repeats_at_last(now: KeyedState<Keyed>, limit: Size?, so_far: [Text?]) {
+  spec last = now.last(limit, its_key)
+
+  require now.has_record_of(keys_at(now, so_far)) and has_dropped_only_repeats(now, limit, so_far)
+  decreases now.dealt.items_left()
+
+  claim has_dropped_only_repeats(last, limit, so_far) and last.memory == now.memory
+
+  if now.taker(limit) is some(source) {
+    still_on_record(now, limit, source, so_far)
+    only_repeats_at_last(now.next(source, its_key), limit, so_far)
+  }
+}
