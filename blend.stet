@@ -8,9 +8,10 @@ must not panic
 import json { Json }
 
 part parts/plan, parts/cursor, parts/schedule, parts/shares, parts/by_key, parts/memory
-part parts/rules, parts/key_rules, parts/laws, parts/ratio_laws, parts/key_laws
+part parts/rules, parts/laws, parts/ratio_laws
+part parts/key_rules, parts/key_laws, parts/key_placement_laws
 part proofs/schedule, proofs/shares, proofs/placement, proofs/batches, proofs/refills
-part proofs/cycles, proofs/ratios, proofs/by_key, proofs/repeats
+part proofs/cycles, proofs/ratios, proofs/by_key, proofs/repeats, proofs/key_placement
 
 // A source is named by its index in the plan, which is also the index of its list.
 pub data Batch<T: Owned> {
