@@ -9,9 +9,10 @@ import json { Json }
 
 part parts/plan, parts/cursor, parts/schedule, parts/shares, parts/by_key, parts/memory
 part parts/rules, parts/laws, parts/ratio_laws
-part parts/key_rules, parts/key_laws, parts/key_placement_laws
+part parts/key_rules, parts/key_laws, parts/key_placement_laws, parts/key_batch_laws
 part proofs/schedule, proofs/shares, proofs/placement, proofs/batches, proofs/refills
-part proofs/cycles, proofs/ratios, proofs/by_key, proofs/repeats, proofs/key_placement
+part proofs/cycles, proofs/ratios
+part proofs/by_key, proofs/repeats, proofs/key_placement, proofs/key_batches
 
 // A source is named by its index in the plan, which is also the index of its list.
 pub data Batch<T: Owned> {

@@ -80,7 +80,7 @@ pub proof fn batches_match_blending_once(
       whole_limit,
     )
     dealing_joins(lists, first, second, once)
-    cursors_match(plan, once, second)
+    cursors_match(plan, once.next, second.next, once.leftovers)
   }
 }
 
@@ -141,17 +141,21 @@ pub proof fn refills_match_blending_once(
       whole_limit,
     )
     dealing_joins(whole, Batch { ..first, leftovers: refilled }, second, once)
-    cursors_match(plan, once, second)
+    cursors_match(plan, once.next, second.next, once.leftovers)
   }
 }
 
-pub spec fn are_joined(fronts: [List<Int>], backs: [List<Int>], joined: [List<Int>]) -> Bool {
+pub spec fn are_joined<T: Exact>(fronts: [List<T>], backs: [List<T>], joined: [List<T>]) -> Bool {
   backs.size == fronts.size
     and joined.size == fronts.size
-    and every i, list in joined { list == fronts[i] + backs[i] }
+    and every i, list in joined { identical(list, fronts[i] + backs[i]) }
 }
 
-pub spec fn Plan.is_refilled_in_time(self, leftovers: [List<Int>], more: [List<Int>]) -> Bool {
+pub spec fn Plan.is_refilled_in_time<T: Exact>(
+  self,
+  leftovers: [List<T>],
+  more: [List<T>],
+) -> Bool {
   leftovers.size == @sources.size and more.size == @sources.size and every i, source in @sources {
     source.when_empty == :stop or leftovers[i].size > 0 or more[i].size == 0
   }

@@ -64,12 +64,10 @@ proof fn batches_join(
   )
 }
 
-proof fn cursors_match(plan: Plan, a: Batch<Int>, b: Batch<Int>) {
-  require a.next.suits(plan) and b.next.suits(plan)
-  require a.leftovers.size == plan.sources.size and b.leftovers.size == plan.sources.size
-  require plan.state(a.next, a.leftovers) == plan.state(b.next, b.leftovers)
-  require a.next.sightings() == b.next.sightings()
-  claim a.next == b.next
+proof fn cursors_match<T: Exact>(plan: Plan, a: Cursor, b: Cursor, lists: [List<T>]) {
+  require a.suits(plan) and b.suits(plan) and lists.size == plan.sources.size
+  require plan.state(a, lists) == plan.state(b, lists) and a.sightings() == b.sightings()
+  claim a == b
 }
 
 proof fn dealing_joins(

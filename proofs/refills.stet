@@ -4,7 +4,7 @@
 part of blend
 
 // The same state, with these items added to the end of each list.
-spec fn State.topped_up(self, more: [List<Int>]) -> State {
+spec fn State.topped_up<T: Exact>(self, more: [List<T>]) -> State {
   standings = range_list(0, min(@standings.size, more.size))
     .map(i => Standing { ..@standings[i], remaining: @standings[i].remaining + more[i].size })
 
@@ -12,7 +12,7 @@ spec fn State.topped_up(self, more: [List<Int>]) -> State {
 }
 
 // No source that has more items to come is skipped.
-spec fn State.can_wait_for(self, more: [List<Int>]) -> Bool {
+spec fn State.can_wait_for<T: Exact>(self, more: [List<T>]) -> Bool {
   more.size == @standings.size and every i, it in @standings {
     it.remaining >= 0 and (more[i].size == 0 or not it.is_skipped())
   }
@@ -26,7 +26,7 @@ proof fn could_always_wait(first: State, more: [List<Int>], count: Int) {
   if count > 0 { could_always_wait(first, more, count - 1) }
 }
 
-proof fn same_resumption(state: State, more: [List<Int>]) {
+proof fn same_resumption<T: Exact>(state: State, more: [List<T>]) {
   spec full = state.topped_up(more)
 
   require state.can_wait_for(more)
@@ -72,7 +72,7 @@ proof fn same_source_is_due(state: State, full: State) {
   prove full.furthest_behind() == state.furthest_behind()
 }
 
-proof fn same_next_state(state: State, more: [List<Int>]) {
+proof fn same_next_state<T: Exact>(state: State, more: [List<T>]) {
   require state.can_wait_for(more) and not state.is_stopped()
   claim state.topped_up(more).due() == state.due() and not state.topped_up(more).is_stopped()
   claim state.topped_up(more).next() == state.next().topped_up(more)
@@ -119,12 +119,12 @@ proof fn refilled_picks_join(
   picks_join(full, first, second.sources)
 }
 
-proof fn refill_tops_up(
+proof fn refill_tops_up<T: Exact>(
   plan: Plan,
   cursor: Cursor,
-  lists: [List<Int>],
-  more: [List<Int>],
-  joined: [List<Int>],
+  lists: [List<T>],
+  more: [List<T>],
+  joined: [List<T>],
 ) {
   require are_joined(lists, more, joined)
   claim plan.state(cursor, joined) == plan.state(cursor, lists).topped_up(more)
