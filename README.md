@@ -1,7 +1,7 @@
 # blend
 Interleaves several lists in whole-number proportions, with reserved positions, spacing limits and a
 policy for lists that run out. Each position goes to the permitted source that is furthest behind
-its share.
+its share. If the lists overlap, it can show each item just once.
 
 Add it to your project with `stet add PATH/TO/blend feeds/blend`.
 
@@ -48,7 +48,7 @@ are optional.
 | `items` | The blended list. |
 | `sources` | The index of each item's source. |
 | `leftovers` | What wasn't used of each list. You can append to these before the next batch. |
-| `next` | The cursor from which the next batch continues. It holds no items, and `json.encode` can save it. |
+| `next` | The cursor from which the next batch continues. It holds no items, only any keys that it remembers, and `json.encode` can save it. |
 | `ending` | `:full` at the limit, `:ran_out(source)` at the turn of an empty `:stop` source, or `:none_permitted` if every source is skipped, too close to its other items or of weight 0. |
 
 It fails if the number of lists is wrong, or the cursor doesn't suit the plan: it's from other
@@ -59,6 +59,54 @@ leaving out a source such as promotions. If that matters, keep it on the server 
 A batch takes time in proportion to its size times the number of sources, plus the size of the
 lists. Two million items from four sources take about 0.2 s. For small pages, pass in a few pages'
 worth of each list and not millions of items.
+
+## Showing an item once
+`plan.blend` never compares items. If one can be in two lists, or come back in a refill, call
+`plan.blend_by_key(lists, key_of, limit: n, from: cursor, memory: n)`. `key_of` returns an item's
+key, a text that's compared exactly, or none for an item that may recur. The rest are optional.
+
+```stet
+import feeds/blend { Plan, Source }
+
+data Post { id: Int, is_house_ad: Bool = false }
+
+fn key_of(post: Post) -> Text? {
+  if post.is_house_ad { none } else { "{post.id}" }
+}
+
+fn posts(ids: [Int]) -> List<Post> { ids.map(id => Post { id }) }
+
+fn main() {
+  plan =
+    Plan.new([Source { weight: 2, when_empty: :stop }, Source { weight: 1, when_empty: :skip }])
+
+  first = plan.blend_by_key([posts([1, 2, 3, 9]), posts([9, 1, 5])], key_of, memory: 500)
+  Console.print("{first.items.map(post => post.id)}")  // [1, 9, 2, 3, 5]
+  Console.print("{first.dropped.map(list => list.map(post => post.id))}")  // [[9], [1]]
+
+  second = plan.blend_by_key([posts([5, 6]), []], key_of, from: first.next, memory: 500)
+  Console.print("{second.items.map(post => post.id)}")  // [6]
+}
+```
+It returns a `KeyedBatch`, which has the fields above and `dropped`, the items that were dropped
+from each list, in their order.
+
+- **Repeats.** An item is a repeat if its key has been shown, from any list, in this batch or an
+  earlier one. So the copy whose turn comes first is shown.
+- **Dropping.** A position's source is chosen as usual. It then drops the repeats at the front of
+  its list, and its next item takes the position. Nothing is dropped at any other time, so the
+  leftovers may hold repeats. A dropped item counts toward no share, gap or limit.
+- **Running out.** If dropping empties a list, its `when_empty` applies at that same position.
+- **Memory.** With `memory: n`, only the keys of the last `n` positions count, and `next` holds only
+  those. Dropping a copy doesn't renew its key. Each batch can have its own memory, but a key that a
+  cursor has lost stays forgotten.
+- **A saved cursor reveals its keys, and grows with each one unless you give a memory.** Give one
+  for an endless feed, and keep the cursor on the server if a client mustn't read the keys.
+- **Without keys.** `plan.blend` drops nothing, adds no keys, and passes on those that its cursor
+  had. Cursors that were saved by earlier releases still load, and remember none.
+
+Checking an item is one lookup in a hash table. But every batch, by key or not, also takes time in
+proportion to the keys that its cursor holds. Four lists of the same 250,000 keys take about 0.2 s.
 
 ## How closely a ratio is kept
 Take two sources `a` and `b` that have weights and no placement rules. The others can have any
@@ -72,16 +120,10 @@ than 12 posts come without a suggestion, however long the posts were skipped bef
 A source with a gap can go over its ratio, to catch up on what that gap cost it. It stops catching
 up when a skipped source that missed a whole turn is refilled.
 
-## Two things to watch for
-- **Items are never compared.** If one can be in two lists, drop the repeats before you blend, and
-  keep `seen` for any items that you add later:
-  ```stet
-  var seen = Set<Text>()
-  for edit list in lists { list.retain(item => seen.add(item)) }
-  ```
-- **Reserved items count toward their source's share.** If they come to more than that share, the
-  source waits for the rest to catch up, and only gets a position that none of them can take. The
-  rest keep their ratio meanwhile, as far as their gaps allow.
+## Reserved items count toward their source's share
+If they come to more than that share, the source waits for the rest to catch up, and only gets a
+position that none of them can take. The rest keep their ratio meanwhile, as far as their gaps
+allow.
 
 ## What's proved
 These hold for every plan and for lists of any length. They're checked with Int items, and the
@@ -109,11 +151,26 @@ parts/ratio_laws.stet.
   weights or gaps. It refuses just those that are past that position or break `Cursor.suits` in
   parts/rules.stet, which shares no code with the check.
 - Every cursor reads back from its JSON unchanged.
+- A batch without keys passes on its cursor's keys unchanged.
 - A blend always ends, and never panics or overflows, even from a forged cursor.
 
-The laws about gaps and ratios are proved at the start and for one more batch. So they cover any
-number of batches by one plan, but not a cursor that was edited or a plan that changed on the way.
-No proof covers running out of memory.
+These hold by key. They're checked with items that are a number and any key or none, and your own
+`key_of` is up to you. The claims are on `Plan.blend_by_key`, and in the parts/key_*laws.stet files.
+- It shows and drops just what parts/key_rules.stet says, ends exactly when its `ending` says, and
+  refuses the same calls as `blend`. It always ends, and never panics.
+- Each entry of each list is in just one of the batch, the dropped items and the leftovers, in its
+  order.
+- If you keep to one memory, or to none, no key is shown twice within it, across any batches and
+  refills. Only repeats are dropped, and the cursor holds just the keys within that memory.
+- The items shown keep their gaps and the bound on ratios, and the batch doesn't end with
+  `:none_permitted` while a source with a weight and no gap has items. A reserved position goes to
+  its source, unless that's `:skip` and has nothing more to show.
+- With the same memory, batches give the same items, sources, dropped items, leftovers and cursor as
+  blending once. So do the refills above, if the batch after one has a limit other than 0.
+
+The laws about gaps, ratios and repeats are proved at the start and for one more batch. So they
+cover any number of batches by one plan, but not a cursor that was edited or a plan that changed on
+the way. No proof covers running out of memory.
 
 ## What's only tested
 - A refilled `:skip` source that has placement rules of its own doesn't flood the blend. As `a`, it
@@ -125,10 +182,14 @@ No proof covers running out of memory.
   positions.
 - Only reserved positions put a source so far ahead that it has to wait for the others.
 - A source with a gap isn't left out because another has reserved more than its share.
+- By key, each full cycle holds exactly the weighted counts, under the same conditions as without.
+- Feeds that change their memory, or mix in batches without keys. Each of their batches is proved to
+  follow its rules, but what that adds up to is only tested.
 - Which error a refusal gives, the numbers in it and its text.
-- The layout of a cursor's JSON.
+- The layout of a cursor's JSON, and that those of earlier releases load.
 - That two million items are blended, and that a page isn't slowed by how many positions the plan
-  reserves. The times above were measured by hand.
+  reserves, nor an item's check by how many keys are remembered. The times above were measured by
+  hand.
 
 The tests also compare generated plans, batches and refills with a slow model, for up to six sources
-with weights and gaps up to 100.
+with weights and gaps up to 100, with and without keys.
