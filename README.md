@@ -162,6 +162,7 @@ These hold by key. They're checked with items that are a number and any key or n
   order.
 - If you keep to one memory, or to none, no key is shown twice within it, across any batches and
   refills. Only repeats are dropped, and the cursor holds just the keys within that memory.
+- If no item has a key, and there's no memory, it gives just what `blend` does.
 - The items shown keep their gaps and the bound on ratios, and the batch doesn't end with
   `:none_permitted` while a source with a weight and no gap has items. A reserved position goes to
   its source, unless that's `:skip` and has nothing more to show.

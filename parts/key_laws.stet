@@ -133,3 +133,35 @@ pub spec fn was_shown(key: Text?, keys: [Text?], start: Int, limit: Size?, memor
       and (limit is not some(most) or at < start + most - 1)
   }
 }
+
+fn no_key(_item: Int) -> Text? { none }
+
+// Items that have no keys are never dropped, and are blended just as `blend` does.
+//
+// Keep a law here that has Int items. `stet add` checks generic code for panics with Int, and can
+// only use the claims for types that the package itself passes.
+pub proof fn items_without_keys_are_blended_as_usual(
+  plan: Plan,
+  lists: List<List<Int>>,
+  limit: Size?,
+  from: Cursor?,
+) {
+  claim if plan.blend_by_key(lists, no_key, limit, from) returns keyed
+      and plan.blend(lists, limit, from) returns plain {
+    keyed.items == plain.items
+      and keyed.sources == plain.sources
+      and keyed.leftovers == plain.leftovers
+      and keyed.next == plain.next
+      and keyed.ending == plain.ending
+      and every list in keyed.dropped { list.size == 0 }
+  }
+
+  if plan.blend_by_key(lists, no_key, limit, from) returns keyed
+      and plan.blend(lists, limit, from) returns plain {
+    first = plan.keyed_state(from else plan.start(), lists, none)
+    as_usual_at_last(first, limit, first.state, lists)
+    picks_are_unique(first.state, limit, keyed.sources, keyed.ending, plain.sources, plain.ending)
+    prove keyed.leftovers == plain.leftovers
+    cursors_match(plan, keyed.next, plain.next, plain.leftovers)
+  }
+}

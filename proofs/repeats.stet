@@ -92,3 +92,32 @@ proof fn only_repeats_at_last(now: KeyedState<Keyed>, limit: Size?, so_far: [Tex
     only_repeats_at_last(now.next(source, its_key), limit, so_far)
   }
 }
+
+// It has dropped nothing, and has come from `first` by the rule for blending without keys.
+spec fn KeyedState.is_as_usual(self, first: State, lists: List<List<T>>) -> Bool {
+  @is_counted()
+    and first.picks(@dealt.sources)
+    and @state == first.after(@dealt.sources.size)
+    and is_dealt(lists, @dealt.sources, @dealt.items, @dealt.lists)
+    and every list in @dealt.dropped { list.size == 0 }
+}
+
+proof fn as_usual_at_last(
+  now: KeyedState<Int>,
+  limit: Size?,
+  first: State,
+  lists: List<List<Int>>,
+) {
+  spec last = now.last(limit, no_key)
+
+  require now.is_as_usual(first, lists)
+  decreases now.dealt.items_left()
+
+  claim last.is_as_usual(first, lists)
+    and last.sightings == now.sightings
+    and last.memory == now.memory
+
+  if now.taker(limit) is some(source) {
+    as_usual_at_last(now.next(source, no_key), limit, first, lists)
+  }
+}
