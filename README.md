@@ -194,3 +194,7 @@ the way. No proof covers running out of memory.
 
 The tests also compare generated plans, batches and refills with a slow model, for up to six sources
 with weights and gaps up to 100, with and without keys.
+
+slow/install.sh adds the package to a new project, and releases the example of blending by key.
+**A known problem:** `stet release` rejects a project that calls `plan.blend` with items such as
+Text, since it can't prove two guards in `deal` there. `plan.blend_by_key` isn't affected.

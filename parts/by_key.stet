@@ -85,11 +85,11 @@ fn Schedule.run_by_key<T: Owned>(
     owner = @reserved_for()
     due = owner else @furthest_behind() else return :none_permitted
     prove @state().due() == due
-    if @is_empty(due) { return :ran_out(due) }
+    if not piles.has_item(due) { return :ran_out(due) }
 
     // If that leaves it empty, the position is decided again, and so its policy applies.
     @drop_repeats(due, edit piles, memory, key_of, proof_only(limit))
-    if @is_empty(due) { continue }
+    if not piles.has_item(due) { continue }
 
     spec before = @keyed_state(piles, memory)
     prove before.taker(limit) == due
@@ -125,7 +125,7 @@ fn Schedule.drop_repeats<T: Owned>(
       and not @keyed_state(piles, memory).is_repeat(key_of(piles.dealt().lists[due][0]))
   }
 
-  while not @is_empty(due)
+  while piles.has_item(due)
       and key_of(piles.front(due)) is some(key)
       and memory.is_repeat(key, @position) {
     decreases @lanes[due].remaining
@@ -155,7 +155,7 @@ type Piles<T: Owned> {
   items: List<T> = [],
   sources: List<Size> = [],
   dropped: List<List<T>>,
-}
+} where dropped.size == waiting.size
 
 fn Piles.new(take lists: List<List<T>>) -> Piles<T> {
   claim identical(result.dealt(), undealt(old lists))
@@ -164,15 +164,21 @@ fn Piles.new(take lists: List<List<T>>) -> Piles<T> {
   Piles { dropped: lists.map(_ => List<T>()), waiting: lists }
 }
 
+// The methods below have a plain `require` for this. A caller's release checks them again for its
+// own type of item, and can't use the claims there.
+fn Piles.has_item(self, source: Size) -> Bool {
+  source < @waiting.size and @waiting[source].size > 0
+}
+
 fn Piles.front(self, source: Size) -> read T {
-  proved require @dealt().has_item(source)
+  require @has_item(source)
   claim identical(result, @dealt().lists[source][0])
 
   @waiting[source].last() else never
 }
 
 fn Piles.show(edit self, source: Size) {
-  proved require @dealt().has_item(source)
+  require @has_item(source)
   claim identical(@dealt(), (old self).dealt().showing(source))
 
   @items.push(@waiting[source].pop() else never)
@@ -180,7 +186,7 @@ fn Piles.show(edit self, source: Size) {
 }
 
 fn Piles.drop(edit self, source: Size) {
-  proved require @dealt().has_item(source)
+  require @has_item(source)
   claim identical(@dealt(), (old self).dealt().dropping(source))
 
   @dropped[source].push(@waiting[source].pop() else never)

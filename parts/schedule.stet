@@ -169,12 +169,6 @@ fn Schedule.advance(edit self, chosen: Size) {
   @position += 1
 }
 
-fn Schedule.is_empty(self, source: Size) -> Bool {
-  proved require source < @lanes.size
-
-  @lanes[source].remaining == 0
-}
-
 // Takes an item from a source, without using a position or a turn.
 fn Schedule.drop(edit self, source: Size) {
   proved require source < @lanes.size and @lanes[source].remaining > 0
