@@ -88,7 +88,6 @@ pub proof fn refills_match_blending_once_by_key(
     start = plan.keyed_state(cursor, lists, memory)
     middle = start.last(first_limit, its_key)
     restart = plan.keyed_state(first.next, refilled, memory)
-    prove middle.state.can_wait_for(more)
     nothing_to_resume_at_last(start, first_limit)
     refilling_changes_nothing(start, first_limit, more, whole, refilled, whole_limit)
     refill_tops_up(plan, cursor, lists, more, whole)

@@ -12,12 +12,7 @@ fn Memory.new(cursor: Cursor, span: Size?) -> Memory {
   claim result.is_indexed() and result.span == span and result.shown == cursor.shown
 
   var memory = Memory { span, shown: [], latest: Map() }
-  for at, it in cursor.shown {
-    invariant memory.is_indexed() and memory.span == span and memory.shown == cursor.shown[..at]
-
-    memory.add(it.key, it.position)
-  }
-
+  for it in cursor.shown { memory.add(it.key, it.position) }
   memory
 }
 

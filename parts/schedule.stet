@@ -36,16 +36,14 @@ fn Schedule.run(edit self, limit: Size?) -> (List<Size>, Ending) {
   var sources = List<Size>()
   while sources.size != limit {
     decreases @lanes.sum(lane => lane.remaining)
+
+    // This is what ties the loop to the rule, though the prover can find it unaided.
     invariant @follows_from(old self, sources)
 
-    spec before = @state()
-    spec earlier = self
     owner = @reserved_for()
     due = owner else @furthest_behind() else return (sources, :none_permitted)
-    prove before.due() == due
     if @lanes[due].remaining == 0 { return (sources, :ran_out(due)) }
     @take_turn(due, is_reserved: owner is not none)
-    proof one_item_fewer(earlier, self, due)
     sources.push(due)
   }
 

@@ -13,7 +13,6 @@ proof fn nothing_to_resume_at_last(now: KeyedState<Keyed>, limit: Size?) {
   claim last.is_counted() and last.memory == now.memory and last.taker(limit) is none
 
   if now.taker(limit) is some(source) {
-    still_counted(now, limit, source)
     nothing_to_resume_at_last(now.next(source, its_key), limit)
   }
 }
@@ -82,8 +81,6 @@ proof fn goes_on_at_last(
   require is_longer_by(earlier.items.size, limit, other_limit) or now.taker(none) is none
   decreases now.dealt.items_left()
   claim now.last(limit, its_key).is_restarted_as(earlier, other.last(other_limit, its_key))
-
-  prove now.taker(limit) == other.taker(other_limit)
 
   if now.taker(limit) is some(source) {
     still_restarted(now, earlier, other, source)

@@ -15,7 +15,6 @@ proof fn gaps_at_last(plan: Plan, now: KeyedState<Keyed>, limit: Size?, so_far: 
   claim plan.keeps_gaps(so_far + last.dealt.sources)
 
   if now.taker(limit) is some(source) {
-    still_counted(now, limit, source)
     gaps_after(plan, now.state, sources, [Size(source)], 1)
     gaps_at_last(plan, now.next(source, its_key), limit, so_far)
   }
@@ -62,7 +61,6 @@ proof fn in_reach_at_last(now: KeyedState<Keyed>, limit: Size?, a: Int, b: Int) 
   claim now.last(limit, its_key).state.keeps_in_reach(a, b)
 
   if now.taker(limit) is some(source) {
-    still_counted(now, limit, source)
     still_in_reach(now.state, a, b)
     in_reach_at_last(now.next(source, its_key), limit, a, b)
   }

@@ -64,12 +64,9 @@ proof fn same_source_is_due(state: State, full: State) {
   prove full.standings.map(it => full.weight_of(it))
     == state.standings.map(it => state.weight_of(it))
   prove full.standings.map(it => full.turns_of(it)) == state.standings.map(it => state.turns_of(it))
-  prove every i, it in state.standings { full.shortfall(full.standings[i]) == state.shortfall(it) }
   prove every i, it in state.standings {
     full.is_furthest_behind(full.standings[i]) == state.is_furthest_behind(it)
   }
-
-  prove full.furthest_behind() == state.furthest_behind()
 }
 
 proof fn same_next_state<T: Exact>(state: State, more: [List<T>]) {

@@ -2,19 +2,12 @@
 
 part of blend
 
-proof fn still_accounted_for(dealt: Dealt<Keyed>, source: Int, lists: List<List<Keyed>>) {
-  require dealt.accounts_for(lists) and dealt.has_item(source)
-  claim dealt.showing(source).accounts_for(lists)
-  claim dealt.dropping(source).accounts_for(lists)
-}
-
 proof fn accounted_for_at_last(now: KeyedState<Keyed>, limit: Size?, lists: List<List<Keyed>>) {
   require now.dealt.accounts_for(lists)
   decreases now.dealt.items_left()
   claim now.last(limit, its_key).dealt.accounts_for(lists)
 
   if now.taker(limit) is some(source) {
-    still_accounted_for(now.dealt, source, lists)
     accounted_for_at_last(now.next(source, its_key), limit, lists)
   }
 }
@@ -51,8 +44,6 @@ proof fn still_on_record(now: KeyedState<Keyed>, limit: Size?, source: Int, so_f
 
   claim keys_at(next, so_far) == if now.is_repeat(key) { keys } else { keys + [key] }
   claim next.has_record_of(keys_at(next, so_far))
-
-  still_counted(now, limit, source)
 }
 
 proof fn no_repeat_at_last(now: KeyedState<Keyed>, limit: Size?, so_far: [Text?]) {

@@ -18,15 +18,6 @@ proof fn pace_is_possible(pace: Progress, weight: Size, position: Size) {
   claim 0 <= pace.turns * weight / pace.weight <= max(weight, 1) * position
 }
 
-proof fn one_item_fewer(before: Schedule, after: Schedule, due: Int) {
-  require 0 <= due < before.lanes.size and after.lanes.size == before.lanes.size
-  require every i, lane in before.lanes {
-    after.lanes[i].remaining == lane.remaining - if i == due { 1 } else { 0 }
-  }
-
-  claim 0 <= after.lanes.sum(lane => lane.remaining) < before.lanes.sum(lane => lane.remaining)
-}
-
 spec fn Lane.standing(self) -> Standing {
   Standing {
     source: @source,
