@@ -64,7 +64,7 @@ pub proof fn ratios_are_kept_by_key(
 
   claim if plan.blend_by_key(lists, its_key, limit, from, memory) returns batch {
     plan.is_stretch(pair, batch.next, [], batch.next)
-      and if plan.lasts(pair.b, batch.leftovers) {
+      and if plan.is_unskipped(pair.b, batch.leftovers) {
         plan.keeps_ratio(pair, so_far + batch.sources)
           and plan.is_stretch(pair, since, so_far + batch.sources, batch.next)
       }
@@ -75,7 +75,7 @@ pub proof fn ratios_are_kept_by_key(
     in_reach_at_last(first, limit, pair.a, pair.b)
     in_reach_at_last(first, limit, pair.b, pair.a)
     cursor_is_level(plan, pair, batch.next, batch.leftovers)
-    if plan.lasts(pair.b, batch.leftovers) {
+    if plan.is_unskipped(pair.b, batch.leftovers) {
       turns_at_last(first, limit, pair.a, from.turns(pair.a))
       turns_at_last(first, limit, pair.b, from.turns(pair.b))
       level_ends_keep_the_ratio(plan, pair, since, so_far + batch.sources, batch.next)
@@ -94,12 +94,12 @@ pub proof fn waiting_never_ends_a_blend_by_key(
   require plan.weight(source) > 0 and plan.sources[source].min_gap == 0
 
   claim if plan.blend_by_key(lists, its_key, limit, from, memory) returns batch
-      and plan.lasts(source, batch.leftovers) {
+      and plan.is_unskipped(source, batch.leftovers) {
     batch.ending != :none_permitted
   }
 
   if plan.blend_by_key(lists, its_key, limit, from, memory) returns batch
-      and plan.lasts(source, batch.leftovers) {
+      and plan.is_unskipped(source, batch.leftovers) {
     someone_is_due(plan.state(batch.next, batch.leftovers), source)
   }
 }

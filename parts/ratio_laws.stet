@@ -35,12 +35,12 @@ pub proof fn ratios_are_kept(
 ) {
   require plan.has_plain(pair) and plan.is_stretch(pair, since, so_far, from)
 
-  claim if plan.blend(lists, limit, from) returns batch and plan.lasts(pair.b, batch.leftovers) {
+  claim if plan.blend(lists, limit, from) returns batch and plan.lasts(pair.b, batch) {
     plan.keeps_ratio(pair, so_far + batch.sources)
       and plan.is_stretch(pair, since, so_far + batch.sources, batch.next)
   }
 
-  if plan.blend(lists, limit, from) returns batch and plan.lasts(pair.b, batch.leftovers) {
+  if plan.blend(lists, limit, from) returns batch and plan.lasts(pair.b, batch) {
     a_stretch_can_begin_after_any_batch(plan, pair, from, lists, limit)
     first = plan.state(from, lists).resumed()
     turns_after(first, pair.a, batch.sources, batch.sources.size)
@@ -99,8 +99,12 @@ spec fn Plan.is_in_reach(self, cursor: Cursor, ahead: Int, behind: Int) -> Bool 
     < (cursor.turns(behind) + @sources.size / 2) * @weight(ahead)
 }
 
-// Whether the source got to the end of a batch without being skipped.
-pub spec fn Plan.lasts<T: Exact>(self, source: Size, leftovers: [List<T>]) -> Bool {
+// Whether the source got to the end of the batch without being skipped.
+pub spec fn Plan.lasts(self, source: Size, batch: Batch<Int>) -> Bool {
+  @is_unskipped(source, batch.leftovers)
+}
+
+pub spec fn Plan.is_unskipped<T: Exact>(self, source: Size, leftovers: [List<T>]) -> Bool {
   source < @sources.size
     and source < leftovers.size
     and (@sources[source].when_empty == :stop or leftovers[source].size > 0)
@@ -120,11 +124,11 @@ pub proof fn waiting_never_ends_a_blend(
 ) {
   require plan.weight(source) > 0 and plan.sources[source].min_gap == 0
 
-  claim if plan.blend(lists, limit, from) returns batch and plan.lasts(source, batch.leftovers) {
+  claim if plan.blend(lists, limit, from) returns batch and plan.lasts(source, batch) {
     batch.ending != :none_permitted
   }
 
-  if plan.blend(lists, limit, from) returns batch and plan.lasts(source, batch.leftovers) {
+  if plan.blend(lists, limit, from) returns batch and plan.lasts(source, batch) {
     someone_is_due(plan.state(batch.next, batch.leftovers), source)
   }
 }
