@@ -162,7 +162,7 @@ These hold by key. They're checked with items that are a number and any key or n
   order.
 - If you keep to one memory, or to none, no key is shown twice within it, across any batches and
   refills. Only repeats are dropped, and the cursor holds just the keys within that memory.
-- If no item has a key, and there's no memory, it gives just what `blend` does.
+- If `key_of` always returns none, and there's no memory, it gives just what `blend` does.
 - The items shown keep their gaps and the bound on ratios, and the batch doesn't end with
   `:none_permitted` while a source with a weight and no gap has items. A reserved position goes to
   its source, unless that's `:skip` and has nothing more to show.
@@ -196,5 +196,8 @@ The tests also compare generated plans, batches and refills with a slow model, f
 with weights and gaps up to 100, with and without keys.
 
 slow/install.sh adds the package to a new project, and releases the example of blending by key.
-**A known problem:** `stet release` rejects a project that calls `plan.blend` with items such as
-Text, since it can't prove two guards in `deal` there. `plan.blend_by_key` isn't affected.
+
+## A known problem
+`stet release` rejects a project that calls `plan.blend`, since it can't use this package's claims
+to prove two guards in `deal`. `stet run` and `stet build` work. `plan.blend_by_key` isn't affected,
+and with `_ => none` for `key_of` it gives the same blend.
