@@ -195,9 +195,7 @@ the way. No proof covers running out of memory.
 The tests also compare generated plans, batches and refills with a slow model, for up to six sources
 with weights and gaps up to 100, with and without keys.
 
-slow/install.sh adds the package to a new project, and releases the example of blending by key.
-
-## A known problem
-`stet release` rejects a project that calls `plan.blend`, since it can't use this package's claims
-to prove two guards in `deal`. `stet run` and `stet build` work. `plan.blend_by_key` isn't affected,
-and with `_ => none` for `key_of` it gives the same blend.
+That a program that calls the package can be released is only tested. slow/install.sh adds the
+package to a new project, and releases and runs the examples above and the programs in test/callers,
+which blend many kinds of item both ways. test/release.sh is its quick form, which `stet test
+--scripts` runs.

@@ -82,35 +82,43 @@ pub fn Plan.blend<T: Owned>(
   var schedule = Schedule.new(self, cursor, lists.map(list => list.size))
   prove schedule.state() == @state(cursor, lists)
   schedule.resume()
-  (sources, ending) = schedule.run(limit)
-  items = deal(edit lists, sources)
+  reverse_each(edit lists)
+  (items, sources, ending) = schedule.run(edit lists, limit)
+  reverse_each(edit lists)
   next = schedule.cursor(cursor.shown)
   prove schedule.state() == @state(next, lists)
   Batch { items, sources, leftovers: lists, next, ending }
 }
 
-// Moves an item from the front of a list to the result, for each entry of `sources`.
-fn deal<T: Owned>(edit lists: List<List<T>>, sources: [Size]) -> List<T> {
-  proved require every source in sources { source < lists.size }
-  proved require every source, list in lists { sources.count_of(source) <= list.size }
-  claim is_dealt(old lists, sources, result, lists)
+// Fills positions until it can't or has filled `limit`, and returns the item and the source of
+// each. The lists are reversed, so that taking a first item doesn't shift the others.
+fn Schedule.run<T: Owned>(
+  edit self,
+  edit waiting: List<List<T>>,
+  limit: Size?,
+) -> (List<T>, List<Size>, Ending) {
+  proved require @is_valid() and @position <= farthest_start and @has_counts_of(waiting)
+  claim @follows_from(old self, result.1) and @has_counts_of(waiting)
+  claim is_popped(old waiting, result.1, result.0, waiting)
+  claim @state().ends_with(result.2, result.1.size, limit)
 
-  // While the lists are reversed, taking a first item doesn't shift the others.
-  reverse_each(edit lists)
+  var items = List<T>(), sources = List<Size>()
+  while sources.size != limit {
+    decreases @lanes.sum(lane => lane.remaining)
+    invariant @follows_from(old self, sources) and @has_counts_of(waiting)
+    invariant is_popped(old waiting, sources, items, waiting)
 
-  var items = List<T>()
-  for at, source in sources {
-    invariant lists.size == (old lists).size and items.size == at
-    invariant every s, list in old lists {
-      sources[..at].count_of(s) <= list.size
-        and identical(lists[s], list[sources[..at].count_of(s)..].reversed())
-    }
+    owner = @reserved_for()
+    due = owner else @furthest_behind() else return (items, sources, :none_permitted)
 
-    items.push(lists[source].pop() else never)
+    // The list itself says whether it has run out, so there's no guard here that needs claims.
+    item = waiting.get(due)?.pop() else return (items, sources, :ran_out(due))
+    @take_turn(due, is_reserved: owner is not none)
+    items.push(item)
+    sources.push(due)
   }
 
-  reverse_each(edit lists)
-  items
+  (items, sources, :full)
 }
 
 fn reverse_each<T: Owned>(edit lists: List<List<T>>) {

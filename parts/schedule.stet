@@ -27,29 +27,6 @@ fn Schedule.cursor(self, take shown: List<ShownKey>) -> Cursor {
   Cursor { position: @position, progress: @lanes.map(lane => lane.progress), shown }
 }
 
-// Fills positions until it can't or has filled `limit`, and returns the source of each.
-fn Schedule.run(edit self, limit: Size?) -> (List<Size>, Ending) {
-  proved require @is_valid() and @position <= farthest_start
-  claim @follows_from(old self, result.0)
-  claim @state().ends_with(result.1, result.0.size, limit)
-
-  var sources = List<Size>()
-  while sources.size != limit {
-    decreases @lanes.sum(lane => lane.remaining)
-
-    // This is what ties the loop to the rule, though the prover can find it unaided.
-    invariant @follows_from(old self, sources)
-
-    owner = @reserved_for()
-    due = owner else @furthest_behind() else return (sources, :none_permitted)
-    if @lanes[due].remaining == 0 { return (sources, :ran_out(due)) }
-    @take_turn(due, is_reserved: owner is not none)
-    sources.push(due)
-  }
-
-  (sources, :full)
-}
-
 inline fn Schedule.take_turn(edit self, due: Size, is_reserved: Bool) {
   proved require @is_valid() and @position < 1 << 56
   proved require @state().due() == due and @lanes[due].remaining > 0

@@ -46,6 +46,31 @@ spec fn Schedule.follows_from(self, first: Schedule, sources: [Size]) -> Bool {
     }
 }
 
+spec fn Schedule.has_counts_of<T: Owned>(self, lists: [List<T>]) -> Bool {
+  lists.size == @lanes.size and every i, lane in @lanes { lane.remaining == lists[i].size }
+}
+
+// It's `is_dealt`, for lists that are reversed.
+spec fn is_popped<T: Exact>(
+  lists: [List<T>],
+  sources: [Size],
+  items: [T],
+  left: [List<T>],
+) -> Bool {
+  items.size == sources.size
+    and left.size == lists.size
+    and (every i, source in sources {
+      nth = sources[..i].count_of(source)
+      source < lists.size
+        and nth < lists[source].size
+        and identical(items[i], lists[source][lists[source].size - 1 - nth])
+    })
+    and every source, list in lists {
+      used = sources.count_of(source)
+      used <= list.size and identical(left[source], list[..list.size - used])
+    }
+}
+
 // Whether `so_far` is the first of the refilled sources furthest ahead, among the first `count`.
 spec fn State.leads_refilled_among_first(self, count: Int, so_far: Size?) -> Bool {
   if count > @standings.size { return false }
