@@ -97,12 +97,17 @@ fn Schedule.resume(edit self) {
 
   leader = @leading_refilled() else return
   pace = @lanes[leader].progress
+  spec leading = @lanes[leader].standing()
   for edit lane in @lanes {
+    spec before = lane.standing()
     if lane.is_refilled() { lane.progress.awaits_refill = false }
     if lane.source.min_gap > 0 {
       proof pace_is_possible(pace, lane.source.weight, @position)
       lane.progress.turns = max(lane.progress.turns, pace.turns_at(lane.source.weight))
     }
+
+    // A caller's release may prove this method again, and without this step it can give up.
+    prove lane.standing() == before.resumed_with(leading)
   }
 }
 
