@@ -15,13 +15,17 @@ grep 'left to the prover of claims' "$work/checked" > "$work/guards" || {
   exit 1
 }
 
-for file in $(cut -d: -f1 "$work/guards" | sort -u); do
-  if grep -qw -e T -e Owned "$file"; then
-    grep "^$file:" "$work/guards" >&2
-    echo "$file has generic code, so its guards have to be proved without claims." >&2
+while IFS=: read -r file line message; do
+  # An inline function's guards are its callers' too.
+  inlined=$(head -n "$line" "$file" | grep '^[a-z ]*fn ' | tail -n 1 |
+    sed -nE 's/.*inline fn ([A-Za-z]+\.)?([a-z_]+).*/\2/p')
+  callers=${inlined:+$(grep -lw "$inlined" blend.stet parts/*.stet)}
+  if grep -qw -e T -e Owned "$file" $callers; then
+    echo "$file:$line:$message" >&2
+    echo "Generic code has that guard, so it has to be proved without claims." >&2
     exit 1
   fi
-done
+done < "$work/guards"
 
 mkdir "$work/blend"
 cp -R package.stet parts proofs "$work/blend"
