@@ -103,6 +103,10 @@ fn Schedule.run<T: Owned>(
   claim @state().ends_with(result.2, result.1.size, limit)
 
   var items = List<T>(), sources = List<Size>()
+  room = @room(limit)
+  items.reserve(room)
+  sources.reserve(room)
+
   while sources.size != limit {
     decreases @lanes.sum(lane => lane.remaining)
     invariant @follows_from(old self, sources) and @has_counts_of(waiting)

@@ -27,6 +27,14 @@ fn Schedule.cursor(self, take shown: List<ShownKey>) -> Cursor {
   Cursor { position: @position, progress: @lanes.map(lane => lane.progress), shown }
 }
 
+// A batch may end long before its lists do, so one that's larger than this grows as it goes.
+const most_room = 1 << 20
+
+// How many items to make room for at the start of a batch.
+fn Schedule.room(self, limit: Size?) -> Size {
+  Size(min(@lanes.sum(lane => i128(lane.remaining)), min(limit else most_room, most_room)))
+}
+
 inline fn Schedule.take_turn(edit self, due: Size, is_reserved: Bool) {
   proved require @is_valid() and @position < 1 << 56
   proved require @state().due() == due and @lanes[due].remaining > 0

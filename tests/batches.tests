@@ -62,3 +62,8 @@ test "a cursor is refused if any one weight or gap has changed, by however littl
   if each(true, false) { source.weight += each(-1, 1) } else { source.min_gap += each(-1, 1) }
   expect Plan.new(sources).blend(lists, from: cursor) fails :wrong_cursor
 }
+
+test "a limit that's far beyond the lists is the same as none" {
+  plan = weighted([2, 1])
+  expect plan.blend(lists_of([3, 2]), limit: Size.largest()) == plan.blend(lists_of([3, 2]))
+}
