@@ -1,8 +1,7 @@
 # Notes
 
 ## Open questions
-- **Is a refill that holds only repeats still a refill?** We say yes, since repeats count as items
-  until they're dropped. So it ends a spaced source's catching up, though none of it is shown.
+None.
 
 ## Rules that must always hold
 1. Every source keeps its own order, and each of my items is in exactly one of the blend, the
@@ -27,6 +26,8 @@
     a key that a cursor has lost stays forgotten. No other batch forgets a key.
 13. A batch without keys drops nothing, and passes on the keys that its cursor had.
 14. Checking an item doesn't get slower as more keys are remembered.
+15. I can release a program that uses the package, whatever the type of my items, and whether I blend
+    by key, without keys or both. README.md gives two cases in which that doesn't hold yet.
 
 ## Other rules
 - Shares are divided among the permitted sources alone, so posts and suggestions stay at five to two
@@ -43,6 +44,7 @@
 - A spaced source that was held back catches up on its share as soon as its gap allows, however long
   that takes. But when a source that has forfeited a turn is refilled, each spaced one is brought up
   to as many cycles' worth of turns as that source has, rounded down.
+- A refill that holds only repeats is still a refill, so it ends a spaced source's catching up.
 - An empty text is a key like any other.
 - Positions that were filled without keys count toward a memory.
 - A saved cursor doesn't load if it has a key at a position that it hasn't passed.

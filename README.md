@@ -195,7 +195,12 @@ the way. No proof covers running out of memory.
 The tests also compare generated plans, batches and refills with a slow model, for up to six sources
 with weights and gaps up to 100, with and without keys.
 
-That a program that calls the package can be released is only tested. slow/install.sh adds the
+## Releasing your program
+That a program which calls the package can be released is only tested. slow/install.sh adds the
 package to a new project, and releases and runs the examples above and the programs in test/callers,
-which blend many kinds of item both ways. test/release.sh is its quick form, which `stet test
---scripts` runs.
+which blend many kinds of item both ways. `stet test --scripts` runs its quick form, test/release.sh.
+
+Your release proves parts of the package again, and there are two cases in which Stet can't:
+- Your program has claims of its own, and blends by key items that hold a stored function. Blend
+  their ids instead.
+- Your own code that calls the package is under `must not panic`. `must only panic explicitly` works.
