@@ -198,9 +198,11 @@ with weights and gaps up to 100, with and without keys.
 ## Releasing your program
 That a program which calls the package can be released is only tested. slow/install.sh adds the
 package to a new project, and releases and runs the examples above and the programs in test/callers,
-which blend many kinds of item both ways. `stet test --scripts` runs its quick form, test/release.sh.
+which blend many kinds of item both ways. `stet test --scripts` runs its quick form,
+test/release.sh.
 
 Your release proves parts of the package again, and there are two cases in which Stet can't:
 - Your program has claims of its own, and blends by key items that hold a stored function. Blend
   their ids instead.
-- Your own code that calls the package is under `must not panic`. `must only panic explicitly` works.
+- Your own code that calls the package is under `must not panic`. Use
+  `must only panic explicitly` there.
