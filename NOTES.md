@@ -1,7 +1,10 @@
 # Notes
 
 ## Open questions
-None.
+- What if a stand-in has a gap, and the position is too close to its latest item or to one of its own
+  reserved positions? The ticket gives it the position, but rules 4 and 5 outrank that. So it isn't
+  asked: the position goes to the others, it drops no repeats, and it doesn't end the batch even if
+  it's an empty `:stop` source. Nor is it held back beforehand to make room for such a position.
 
 ## Rules that must always hold
 1. Every source keeps its own order, and each of my items is in exactly one of the blend, the
@@ -9,8 +12,9 @@ None.
 2. Each position goes to the permitted source that is furthest behind its share.
 3. Without placement rules or exhausted sources, each full cycle holds exactly the weighted counts.
 4. A position that I reserved goes to its source, as long as that source has an item that isn't a
-   repeat.
-5. Two items of a spaced source are never closer than I allowed, even across batches.
+   repeat. Its stand-in takes it only when that source is `:skip` and has run out.
+5. Two items of a spaced source are never closer than I allowed, even across batches, and even if
+   it's a stand-in.
 6. A source that runs out is handled by the policy that I stated, even if it ran out by dropping
    repeats, and a batch never ends early without saying why.
 7. With the same memory, blending in several batches gives the same items, dropped items, leftovers
@@ -18,7 +22,8 @@ None.
 8. A refilled `:skip` source doesn't flood the blend and isn't crowded out, and sources without
    placement rules keep their ratio whatever the others do. README.md gives the bound.
 9. A plan goes on from its own cursors, saved or not, and never from those of other weights or gaps.
-   One that was saved before there were keys remembers none.
+   I can add, change or remove a stand-in between batches. A cursor that was saved before there were
+   keys remembers none.
 10. When I blend by key, no key is shown twice, across any batches and refills, or twice within the
     memory if I keep to one. Only repeats are dropped, and only at their source's turn.
 11. A dropped item uses no position or turn, and counts toward no share, gap or limit.
@@ -28,6 +33,14 @@ None.
 14. Checking an item doesn't get slower as more keys are remembered.
 15. I can release a program that uses the package, whatever the type of my items, and whether I blend
     by key, without keys or both. README.md gives two cases in which that doesn't hold yet.
+16. When a `:skip` source has run out, its reserved positions go to its stand-in, as far as rule 5
+    allows, and nothing else of its does. If the stand-in is empty too, its own policy applies, and
+    its own stand-in isn't asked.
+17. An item that stands in is marked with the stand-in's index, and counts toward its share as its
+    own reserved items do. So being a stand-in is a placement rule.
+18. A plan is refused if a source names itself as its stand-in, or an index that isn't in the plan,
+    and the error says which source did.
+19. A plan without stand-ins isn't changed or slowed by them.
 
 ## Other rules
 - Shares are divided among the permitted sources alone, so posts and suggestions stay at five to two
@@ -36,10 +49,12 @@ None.
   leftovers.
 - A skipped source forfeits turns as the others take theirs: before a source takes a turn by weight,
   each skipped one is brought up to as many cycles' worth of turns as that source has, rounded down.
-- A source is far ahead, and only gets its reserved positions, if without its latest turn it has as
-  many cycles' worth as another would have with `n / 2` more turns, for `n` sources, rounded down.
-  That other source has to have a weight and not be skipped. If it has a gap, only sources that
-  reserve positions wait for it, and only where that gap lets it go.
+- A source is far ahead, and only gets reserved positions, if without its latest turn it has as many
+  cycles' worth as another would have with `n / 2` more turns, for `n` sources, rounded down. That
+  other source has to have a weight and not be skipped. If it has a gap, only stand-ins and sources
+  that reserve positions wait for it, and only where that gap lets it go.
+- A stand-in that can never be asked, because its source is `:stop` or reserves nothing, changes
+  nothing in the blend. Its index is still checked.
 - A position that's listed twice for one source is reserved once.
 - A spaced source that was held back catches up on its share as soon as its gap allows, however long
   that takes. But when a source that has forfeited a turn is refilled, each spaced one is brought up
