@@ -24,17 +24,24 @@ pub data Source {
   // At least this many other items come between any two of this source's, even if that leaves it
   // short of its share.
   min_gap: Size = 0,
+
+  // The index of another source, which takes this one's reserved positions while it's skipped. It
+  // passes up any that its own gap doesn't allow.
+  stand_in: Size? = none,
 }
 
 pub type Plan { sources: List<Source> }
   claim @sources.sum(source => source.weight) <= max_total_weight
   claim every source in @sources { source.is_valid() }
   claim have_no_clash(@sources)
+  claim have_valid_stand_ins(@sources)
 
 pub type PlanError =
   | weights_too_large
   | reserved_twice(position: Size, first: Size, second: Size)
   | reserved_too_close(source: Size, earlier: Size, later: Size)
+  | own_stand_in(source: Size)
+  | unknown_stand_in(source: Size, stand_in: Size)
 
 PlanError is Shown {
   fn text(self) -> Text {
@@ -44,6 +51,9 @@ PlanError is Shown {
         "position {position} is reserved for both source {first} and source {second}"
       :reserved_too_close(source, earlier, later) =>
         "source {source} reserves positions {earlier} and {later}, which its min_gap doesn't allow"
+      :own_stand_in(source) => "source {source} names itself as its stand-in"
+      :unknown_stand_in(source, stand_in) =>
+        "source {source} names {stand_in} as its stand-in, but the plan has no such source"
     }
   }
 }
@@ -53,7 +63,8 @@ pub fn Plan.new(sources: [Source]) -> Plan fails PlanError {
   claim succeeds
     == (sources.sum(source => source.weight) <= max_total_weight
       and (every source in sources { source.keeps_its_gap() })
-      and have_no_clash(sources))
+      and have_no_clash(sources)
+      and have_valid_stand_ins(sources))
 
   // The plan has the rules that were asked for.
   claim if succeeds {
@@ -66,6 +77,7 @@ pub fn Plan.new(sources: [Source]) -> Plan fails PlanError {
   plan_sources = sources.map(source => source.tidied())
   check_gaps(plan_sources)
   check_no_clash(plan_sources)
+  check_stand_ins(plan_sources)
   Plan { sources: plan_sources }
 }
 
@@ -111,6 +123,16 @@ fn check_no_clash(sources: [Source]) fails PlanError {
   }
 }
 
+fn check_stand_ins(sources: [Source]) fails PlanError {
+  claim succeeds == have_valid_stand_ins(sources)
+
+  for index, source in sources {
+    stand_in = source.stand_in else continue
+    if stand_in == index { fail :own_stand_in(index) }
+    if stand_in >= sources.size { fail :unknown_stand_in(index, stand_in) }
+  }
+}
+
 // Returns the first of this source's reserved positions that isn't before `position`.
 fn Source.next_reserved(self, position: Size) -> Size? {
   claim if result is some(next) { next >= position and @reserved.has(next) }
@@ -149,10 +171,17 @@ spec fn have_no_clash(sources: [Source]) -> Bool {
   }
 }
 
+spec fn have_valid_stand_ins(sources: [Source]) -> Bool {
+  every i, source in sources {
+    source.stand_in is not some(other) or (other != i and other < sources.size)
+  }
+}
+
 spec fn Source.means_the_same_as(self, other: Source) -> Bool {
   @weight == other.weight
     and @when_empty == other.when_empty
     and @min_gap == other.min_gap
+    and @stand_in == other.stand_in
     and (every position in @reserved { other.reserved.has(position) })
     and every position in other.reserved { @reserved.has(position) }
 }

@@ -33,6 +33,13 @@ test "reserved positions that are too close are reported with their source" {
     == "source 1 reserves positions 6 and 9, which its min_gap doesn't allow"
 }
 
+test "a stand-in that isn't another source is reported with the source that named it" {
+  expect plan_error([posts, Source { ..posts, stand_in: 1 }, posts])
+    == "source 1 names itself as its stand-in"
+  expect plan_error([posts, Source { ..posts, stand_in: 3 }, posts])
+    == "source 1 names 3 as its stand-in, but the plan has no such source"
+}
+
 test "the wrong number of lists is reported with both counts" {
   expect blend_error([5, 2], 0) == "got 0 lists for 2 sources"
   expect blend_error([5, 2], 1) == "got 1 list for 2 sources"
