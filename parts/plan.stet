@@ -173,8 +173,12 @@ spec fn have_no_clash(sources: [Source]) -> Bool {
 
 spec fn have_valid_stand_ins(sources: [Source]) -> Bool {
   every i, source in sources {
-    source.stand_in is not some(other) or (other != i and other < sources.size)
+    source.stand_in != i and source.has_stand_in_among(sources.size)
   }
+}
+
+spec fn Source.has_stand_in_among(self, count: Int) -> Bool {
+  @stand_in is not some(index) or index < count
 }
 
 spec fn Source.means_the_same_as(self, other: Source) -> Bool {

@@ -49,18 +49,25 @@ pub spec fn Plan.state<T: Exact>(self, cursor: Cursor, lists: [List<T>]) -> Stat
 
 spec fn Standing.is_skipped(self) -> Bool { @remaining == 0 and @source.when_empty == :skip }
 
+spec fn Source.reserves(self, position: Int) -> Bool {
+  any reserved in @reserved { reserved == position }
+}
+
 spec fn Standing.owns(self, position: Int) -> Bool {
-  not @is_skipped() and any reserved in @source.reserved { reserved == position }
+  not @is_skipped() and @source.reserves(position)
+}
+
+// An item here would be a gap away from its latest, and from each reserved position that's left.
+spec fn Standing.has_room_at(self, position: Int) -> Bool {
+  (@last_position is not some(last) or position - last > @source.min_gap)
+    and every reserved in @source.reserved {
+      reserved < position or reserved - position > @source.min_gap
+    }
 }
 
 // Whether its own rules let it take a position that isn't reserved.
 spec fn Standing.is_ready(self, position: Int) -> Bool {
-  @source.weight > 0
-    and not @is_skipped()
-    and (@last_position is not some(last) or position - last > @source.min_gap)
-    and every reserved in @source.reserved {
-      reserved < position or reserved - position > @source.min_gap
-    }
+  @source.weight > 0 and not @is_skipped() and @has_room_at(position)
 }
 
 // It's in line for every position that isn't reserved.
@@ -117,7 +124,28 @@ spec fn State.is_furthest_behind(self, standing: Standing) -> Bool {
 
 spec fn State.furthest_behind(self) -> Int? { @standings.find_where(it => @is_furthest_behind(it)) }
 
-spec fn State.owner(self) -> Int? { @standings.find_where(it => it.owns(@position)) }
+// It has a stand-in that isn't skipped, and whose gap lets it take this position.
+spec fn State.is_covered(self, standing: Standing) -> Bool {
+  standing.source.stand_in is some(index)
+    and index < @standings.size
+    and not @standings[index].is_skipped()
+    and @standings[index].has_room_at(@position)
+}
+
+// It has reserved this position, and either it or its stand-in is there to take it.
+spec fn State.is_kept_by(self, standing: Standing) -> Bool {
+  standing.source.reserves(@position) and (not standing.is_skipped() or @is_covered(standing))
+}
+
+// The source that reserved this position, or its stand-in if it's skipped.
+spec fn State.owner(self) -> Int? {
+  claim if result is some(owner) { 0 <= owner < @standings.size }
+
+  index = @standings.find_where(it => @is_kept_by(it)) else return none
+  if not @standings[index].is_skipped() { return index }
+  stand_in = @standings[index].source.stand_in else return none
+  stand_in
+}
 
 // Whose turn it is: the position's owner, or else the first of the sources that are furthest
 // behind.

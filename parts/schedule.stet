@@ -51,14 +51,37 @@ inline fn Schedule.take_turn(edit self, due: Size, is_reserved: Bool) {
 
 fn Lane.is_skipped(self) -> Bool { @remaining == 0 and @source.when_empty == :skip }
 
-// Returns the source that the next position is reserved for, unless that source is skipped.
+// Returns the source that the next position is reserved for. If that source is skipped, it's the
+// stand-in that covers for it, if any.
 fn Schedule.reserved_for(self) -> Size? {
   proved require @is_valid()
   claim result == @state().owner()
 
-  @lanes.find_where(
-    lane => lane.source.next_reserved(@position) == @position and not lane.is_skipped()
+  index = try @lanes.find_where(
+    lane => lane.source.next_reserved(@position) == @position
+      and (not lane.is_skipped() or @is_covered(lane))
   )
+
+  if @lanes[index].is_skipped() { @lanes[index].source.stand_in } else { index }
+}
+
+// Whether the lane has a stand-in that may take the next position. An empty one that isn't skipped
+// may, so that the batch stops there.
+fn Schedule.is_covered(self, lane: Lane) -> Bool {
+  proved require @is_valid() and lane.source.has_stand_in_among(@lanes.size)
+  claim result == @state().is_covered(lane.standing())
+
+  stand_in = @lanes[lane.source.stand_in else return false]
+  not stand_in.is_skipped() and stand_in.has_room_at(@position)
+}
+
+// Whether an item here would be a gap away from its latest, and from its next reserved position.
+fn Lane.has_room_at(self, position: Size) -> Bool {
+  proved require @source.is_valid()
+  claim result == @standing().has_room_at(position)
+
+  @source.is_spaced(@progress.last_position, position)
+    and @source.is_spaced(position, @source.next_reserved(position))
 }
 
 // Keeps each skipped source level with the one that's about to take a turn. Otherwise it would fall

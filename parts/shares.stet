@@ -89,11 +89,7 @@ fn Lane.is_ready(self, position: Size) -> Bool {
   proved require @is_free_at(position)
   claim result == @standing().is_ready(position)
 
-  @source.weight > 0
-    and not @is_skipped()
-    and (@source.min_gap == 0
-      or (@source.is_spaced(@progress.last_position, position)
-        and @source.is_spaced(position, @source.next_reserved(position))))
+  @source.weight > 0 and not @is_skipped() and (@source.min_gap == 0 or @has_room_at(position))
 }
 
 // A number of cycles, as the fraction turns / weight.

@@ -5,7 +5,9 @@ part of blend
 // This bounds the arithmetic on turns, and makes the schedule's cursor one that the plan accepts.
 spec fn Schedule.is_valid(self) -> Bool {
   @lanes.sum(lane => lane.source.weight) <= max_total_weight and every lane in @lanes {
-    lane.source.is_valid() and lane.source.accepts(lane.progress, @position)
+    lane.source.is_valid()
+      and lane.source.has_stand_in_among(@lanes.size)
+      and lane.source.accepts(lane.progress, @position)
   }
 }
 
