@@ -30,11 +30,16 @@ pub data Source {
   stand_in: Size? = none,
 }
 
-pub type Plan { sources: List<Source> }
+pub type Plan {
+  sources: List<Source>,
+  is_stand_in: List<Bool>,  // For each source, whether it can be asked to cover for another.
+}
   claim @sources.sum(source => source.weight) <= max_total_weight
   claim every source in @sources { source.is_valid() }
   claim have_no_clash(@sources)
   claim have_valid_stand_ins(@sources)
+  claim @is_stand_in.size == @sources.size
+  claim every i, it in @is_stand_in { it == covers_for_any(i, @sources) }
 
 pub type PlanError =
   | weights_too_large
@@ -78,7 +83,7 @@ pub fn Plan.new(sources: [Source]) -> Plan fails PlanError {
   check_gaps(plan_sources)
   check_no_clash(plan_sources)
   check_stand_ins(plan_sources)
-  Plan { sources: plan_sources }
+  Plan { is_stand_in: mark_stand_ins(plan_sources), sources: plan_sources }
 }
 
 // Sorts the reserved positions, and drops any repeats.
@@ -131,6 +136,23 @@ fn check_stand_ins(sources: [Source]) fails PlanError {
     if stand_in == index { fail :own_stand_in(index) }
     if stand_in >= sources.size { fail :unknown_stand_in(index, stand_in) }
   }
+}
+
+fn mark_stand_ins(sources: [Source]) -> List<Bool> {
+  proved require have_valid_stand_ins(sources)
+  claim result.size == sources.size
+  claim every i, it in result { it == covers_for_any(i, sources) }
+
+  var marks = List.filled(sources.size, false)
+  for at, source in sources {
+    invariant marks.size == sources.size
+    invariant every i, it in marks { it == covers_for_any(i, sources[..at]) }
+
+    if source.when_empty == :stop or source.reserved.is_empty() { continue }
+    if source.stand_in is some(index) { marks[index] = true }
+  }
+
+  marks
 }
 
 // Returns the first of this source's reserved positions that isn't before `position`.

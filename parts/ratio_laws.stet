@@ -5,13 +5,17 @@ part of blend
 // Two sources, of which `a` mustn't crowd out `b`.
 pub spec data Pair { a: Size, b: Size }
 
-// Both have a weight, and no placement rule. The plan's other sources can have any rules.
+// Both have a weight, and no placement rule, so neither is a stand-in. The plan's other sources can
+// have any rules.
 pub spec fn Plan.has_plain(self, pair: Pair) -> Bool {
   pair.a != pair.b and @is_plain(pair.a) and @is_plain(pair.b)
 }
 
 spec fn Plan.is_plain(self, source: Size) -> Bool {
-  @sources.get(source) is some(it) and it.weight > 0 and it.has_no_placement_rule()
+  @sources.get(source) is some(it)
+    and it.weight > 0
+    and it.has_no_placement_rule()
+    and not covers_for_any(source, @sources)
 }
 
 // With a few items taken off a's count and as many added to b's, `a` is under their ratio.

@@ -21,9 +21,19 @@ spec fn Progress.suits(self, source: Source, position: Int) -> Bool {
       }))
 }
 
+// Whether this source has positions that can go to the one at `index`, as its stand-in.
+spec fn Source.is_covered_by(self, index: Int) -> Bool {
+  @stand_in is some(it) and it == index and @when_empty == :skip and @reserved.size > 0
+}
+
+spec fn covers_for_any(index: Int, sources: [Source]) -> Bool {
+  any source in sources { source.is_covered_by(index) }
+}
+
 // One source, between two positions.
 pub spec data Standing {
   source: Source,
+  is_stand_in: Bool,
   turns: Int,
   last_position: Int?,
   awaits_refill: Bool,
@@ -38,6 +48,7 @@ pub spec fn Plan.state<T: Exact>(self, cursor: Cursor, lists: [List<T>]) -> Stat
   standings = range_list(0, min(@sources.size, min(cursor.progress.size, lists.size)))
     .map(i => Standing {
       source: @sources[i],
+      is_stand_in: covers_for_any(i, @sources),
       turns: cursor.progress[i].turns,
       last_position: cursor.progress[i].last_position,
       awaits_refill: cursor.progress[i].awaits_refill,
@@ -82,16 +93,18 @@ spec fn Standing.is_far_ahead_of(self, other: Standing, leeway: Int) -> Bool {
 
 spec fn State.leeway(self) -> Int { @standings.size / 2 }
 
-// Every source waits for a steady one. One that reserves positions also waits for a spaced one that
-// could go now.
+// It can get reserved positions, whether its own or another's.
+spec fn Standing.is_reserving(self) -> Bool { @source.reserved.size > 0 or @is_stand_in }
+
+// Every source waits for a steady one. One that's reserving also waits for a spaced one that could
+// go now.
 spec fn State.is_waited_for(self, other: Standing, by_reserving: Bool) -> Bool {
   other.is_steady() or (by_reserving and other.is_ready(@position))
 }
 
 spec fn State.is_far_ahead(self, standing: Standing) -> Bool {
   any other in @standings {
-    @is_waited_for(other, standing.source.reserved.size > 0)
-      and standing.is_far_ahead_of(other, @leeway())
+    @is_waited_for(other, standing.is_reserving()) and standing.is_far_ahead_of(other, @leeway())
   }
 }
 

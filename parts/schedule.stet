@@ -4,7 +4,7 @@ part of blend
 
 // One source while a batch is being scheduled. Its rules are borrowed from the plan, which may
 // reserve far more positions than a batch has.
-type Lane { source: read Source, progress: Progress, remaining: Size }
+type Lane { source: read Source, is_stand_in: Bool, progress: Progress, remaining: Size }
 
 type Schedule { position: Size, lanes: List<Lane> }
 
@@ -14,6 +14,7 @@ fn Schedule.new(plan: Plan, cursor: Cursor, sizes: [Size]) -> Schedule {
 
   lanes = List.filled_by(sizes.size, i => Lane {
     source: plan.sources[i],
+    is_stand_in: plan.is_stand_in[i],
     progress: cursor.progress[i],
     remaining: sizes[i],
   })

@@ -77,7 +77,8 @@ fn Lane.competes(self, position: Size, limits: Limits) -> Bool {
   proved require @is_free_at(position) and @is_bounded() and limits.fit()
   claim result == @standing().competes(position, limits)
 
-  limit = if @source.reserved.is_empty() { limits.others } else { limits.reserving }
+  is_reserving = @is_stand_in or not @source.reserved.is_empty()
+  limit = if is_reserving { limits.reserving } else { limits.others }
   @is_ready(position)
     and (limit is not some(most)
       or (@progress.turns - 1) * most.weight < most.turns * @source.weight)
@@ -96,6 +97,7 @@ fn Lane.is_ready(self, position: Size) -> Bool {
 data Cycles { turns: i128, weight: Size }
 
 // How far ahead a source may be and still compete, if it reserves positions and if it doesn't.
+// A stand-in counts as reserving those that it covers.
 data Limits { reserving: Cycles? = none, others: Cycles? = none }
 
 // How many turns a source may trail by before the others wait for it. This is enough that weights

@@ -23,6 +23,7 @@ proof fn pace_is_possible(pace: Progress, weight: Size, position: Size) {
 spec fn Lane.standing(self) -> Standing {
   Standing {
     source: @source,
+    is_stand_in: @is_stand_in,
     turns: @progress.turns,
     last_position: @progress.last_position,
     awaits_refill: @progress.awaits_refill,

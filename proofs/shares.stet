@@ -38,7 +38,7 @@ spec fn Standing.is_past(self, limit: Cycles?) -> Bool {
 
 spec fn Standing.competes(self, position: Int, limits: Limits) -> Bool {
   @is_ready(position)
-    and not @is_past(if @source.reserved.size > 0 { limits.reserving } else { limits.others })
+    and not @is_past(if @is_reserving() { limits.reserving } else { limits.others })
 }
 
 // Whether the sources that compete under these limits are just those that the rule permits.
