@@ -8,7 +8,14 @@ pub type Some = Int where 0 <= it <= 24
 pub type Many = Int where 0 <= it <= 100
 
 // The ranges are small, so that the rules often get in each other's way.
-pub data Cramped { weight: Few, when_empty: WhenEmpty, min_gap: Few, size: Some, refill: Few }
+pub data Cramped {
+  weight: Few,
+  when_empty: WhenEmpty,
+  min_gap: Few,
+  size: Some,
+  refill: Few,
+  stand_in: Few?,
+}
 
 // A source like a real feed's, with the size of its list and of each refill.
 pub data Drawn {
@@ -18,6 +25,7 @@ pub data Drawn {
   slots: Slots?,
   size: Many,
   refill: Many,
+  stand_in: Few? = none,  // It's ignored unless it's the index of another source.
 }
 
 // Reserved positions that keep coming, with `between` other positions after each.
@@ -26,8 +34,8 @@ pub data Slots { first: Some, between: Some }
 const slots_end = 600
 
 pub fn widened(it: Cramped) -> Drawn {
-  Cramped { weight, when_empty, min_gap, size, refill } = it
-  Drawn { weight, when_empty, min_gap, slots: none, size, refill }
+  Cramped { weight, when_empty, min_gap, size, refill, stand_in } = it
+  Drawn { weight, when_empty, min_gap, slots: none, size, refill, stand_in }
 }
 
 // Makes a valid plan's sources. `owners` proposes a source for each of the first positions. Those
@@ -38,6 +46,12 @@ pub fn sources_of(drawn: [Drawn], owners: [Some]) -> List<Source> {
     when_empty: it.when_empty,
     min_gap: it.min_gap else 0,
   })
+
+  for index, it in drawn {
+    if it.stand_in is some(other) and other != index and other < drawn.size {
+      sources[index].stand_in = other
+    }
+  }
 
   for position in 0..max(owners.size, slots_end) {
     for index, it in drawn {
@@ -51,6 +65,23 @@ pub fn sources_of(drawn: [Drawn], owners: [Some]) -> List<Source> {
   }
 
   sources
+}
+
+// Puts a source in front of the others, which keep their stand-ins.
+pub fn led_by(first: Source, others: [Source]) -> List<Source> {
+  List.filled(1, first) + others.map(it => Source { ..it, stand_in: it.stand_in.map(i => i + 1) })
+}
+
+// Whether the source reserved this position, or is the stand-in of the one that did.
+pub fn is_placed_at(sources: [Source], source: Size, position: Size) -> Bool {
+  sources[source].reserved.has(position)
+    or sources.any(it => it.stand_in == source and it.reserved.has(position))
+}
+
+// Whether the source can get any reserved position, its own or another's.
+pub fn is_reserving(sources: [Source], source: Size) -> Bool {
+  not sources[source].reserved.is_empty()
+    or sources.any(it => it.stand_in == source and it.when_empty == :skip and it.reserved.size > 0)
 }
 
 fn Drawn.has_slot(self, position: Int) -> Bool {

@@ -2,7 +2,9 @@
 
 import blend { Cursor, Ending, Plan, Source }
 import json
-import ./drawing { Cramped, Drawn, Few, Many, Overlap, Slots, Some, sources_of, widened }
+import ./drawing {
+  Cramped, Drawn, Few, Many, Overlap, Slots, Some, is_reserving, sources_of, widened,
+}
 import ./helpers { key_of, lists_of, saved_keys }
 
 type Model {
@@ -24,20 +26,21 @@ fn Model.is_skipped(self, source: Int) -> Bool {
   @lists[source].is_empty() and @sources[source].when_empty == :skip
 }
 
-fn Model.is_ready(self, source: Int) -> Bool {
+fn Model.is_ready(self, source: Int) -> Bool { @sources[source].weight > 0 and @may_go(source) }
+
+fn Model.may_go(self, source: Int) -> Bool {
   rules = @sources[source]
   here = @history.size
-  rules.weight > 0
-    and not @is_skipped(source)
+  not @is_skipped(source)
     and not @history.last_items(rules.min_gap).has(source)
     and not rules.reserved.any(position => here < position <= here + rules.min_gap)
 }
 
 fn Model.is_permitted(self, source: Int) -> Bool { @is_ready(source) and not @is_far_ahead(source) }
 
-// Only a source with reserved positions is asked, so the model also shows that no other sits out.
+// Only a source that gets reserved positions is asked, so this also shows that no other sits out.
 fn Model.is_far_ahead(self, source: Int) -> Bool {
-  if @sources[source].reserved.is_empty() { return false }
+  if not is_reserving(@sources, source) { return false }
 
   cycles = F64(@turns(source) - 1) / F64(@sources[source].weight)
   for other, rules in @sources {
@@ -73,7 +76,11 @@ fn Model.is_repeat(self, item: Text, keying: Keying) -> Bool {
 // Adds one item, or says why it can't.
 fn Model.step(edit self, keying: Keying) -> Ending? {
   all = List.filled_by(@sources.size, source => source)
-  owners = all.filter(it => @sources[it].reserved.has(@history.size) and not @is_skipped(it))
+  reservers = all.filter(it => @sources[it].reserved.has(@history.size))
+  stand_ins = reservers.filter(it => @is_skipped(it)).filter_map(it => @sources[it].stand_in)
+  owners = all.filter(
+    it => (reservers.has(it) and not @is_skipped(it)) or (stand_ins.has(it) and @may_go(it))
+  )
   permitted = all.filter(it => @is_permitted(it))
   most_behind = permitted.map(it => @behind(it, permitted)).max()
   furthest = permitted.filter(it => @behind(it, permitted) == most_behind)
@@ -179,6 +186,32 @@ test "a feed of 80, 15 and 5 agrees with the model" {
   check_against_model([posts, suggestions, promotions], [], [50; 8])
 }
 
+// Drawn plans seldom keep a stand-in busy. Here the first source has slots, and soon runs out.
+fn with_cover(between: Few, paid: Cramped, others: [Cramped]) -> List<Drawn> {
+  covered = Drawn {
+    ..widened(paid),
+    when_empty: :skip,
+    slots: Slots { first: 0, between },
+    size: paid.refill,
+    stand_in: 1,
+  }
+
+  List.filled(1, covered)
+    + others.first_items(4).map(it => Drawn { ..widened(it), size: 4 * it.size })
+}
+
+test "plans with a busy stand-in agree with the model" (
+  between: Few,
+  paid: Cramped,
+  others: List<Cramped>,
+  owners: List<Some>,
+  limits: List<Some>,
+) {
+  drawn = with_cover(between, paid, others)
+  check_against_model(drawn, owners, limits.first_items(8).map(it => Many(it)))
+  check_against_blending_once(drawn, owners, limits.map(it => Many(it)))
+}
+
 data Page { limit: Some, keying: Keying, is_refilled: Bool }
 
 fn check_keys_against_model(drawn: [Drawn], owners: [Some], overlap: Overlap, pages: [Page]) {
@@ -237,6 +270,16 @@ test "with large weights and long gaps, batches by key agree with the model" (
   pages: List<Page>,
 ) {
   check_keys_against_model(drawn.first_items(6), owners, overlap, pages.first_items(8))
+}
+
+test "with a busy stand-in, batches by key agree with the model" (
+  between: Few,
+  paid: Cramped,
+  others: List<Cramped>,
+  overlap: Overlap,
+  pages: List<Page>,
+) {
+  check_keys_against_model(with_cover(between, paid, others), [], overlap, pages.first_items(8))
 }
 
 fn check_against_blending_once(drawn: [Drawn], owners: [Some], limits: [Many]) {

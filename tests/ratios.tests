@@ -2,7 +2,9 @@
 // count what came out, and know nothing of turns or of how they're forfeited.
 
 import blend { Plan, Source }
-import ./drawing { Cramped, Drawn, Few, Many, Overlap, Some, sources_of, widened }
+import ./drawing {
+  Cramped, Drawn, Few, Many, Overlap, Some, is_placed_at, is_reserving, led_by, sources_of, widened,
+}
 import ./helpers { key_of, lists_of, pattern }
 
 // A call with new lists. A source whose size is none has more items than the page can use.
@@ -52,7 +54,8 @@ fn run_by_key(sources: [Source], pages: [Page], overlap: Overlap) -> List<Filled
 }
 
 // The bound in README.md, for every stretch in which `b` isn't skipped: with a few items taken off
-// a's count and added to b's, `a` is under their ratio. Its reserved positions aren't counted.
+// a's count and added to b's, `a` is under their ratio. The reserved positions that it
+// gets aren't counted.
 fn check_pair(sources: [Source], history: [Filled], a: Size, b: Size) {
   (weight_a, weight_b) = (sources[a].weight, sources[b].weight)
   slack = 1 + sources.size / 2
@@ -60,7 +63,7 @@ fn check_pair(sources: [Source], history: [Filled], a: Size, b: Size) {
   // The most that count_a * weight_b - count_b * weight_a is, in a stretch that ends here.
   var excess = 0
   for position, it in history {
-    if it.source == a and not sources[a].reserved.has(position) { excess += weight_b }
+    if it.source == a and not is_placed_at(sources, a, position) { excess += weight_b }
     if it.source == b { excess = max(excess - weight_a, 0) }
     if it.is_empty[b] and sources[b].when_empty == :skip { excess = 0 }
     expect excess < slack * (weight_a + weight_b)
@@ -75,7 +78,7 @@ fn check_spaced_pair(sources: [Source], history: [Filled], a: Size, b: Size) {
 
   var excess = 0, is_in_stretch = false
   for position, it in history {
-    if it.source == a and not sources[a].reserved.has(position) { excess += weight_b }
+    if it.source == a and not is_placed_at(sources, a, position) { excess += weight_b }
     if it.source == b { excess -= weight_a }
     if it.is_empty[b] and sources[b].when_empty == :skip { is_in_stretch = false }
     if it.source == b and it.is_empty[a] and sources[a].when_empty == :skip {
@@ -91,7 +94,7 @@ fn check_ratios(sources: [Source], pages: [Page]) { check_history(sources, run(s
 
 fn check_history(sources: [Source], history: [Filled]) {
   for b, plain in sources {
-    if plain.weight == 0 or plain.min_gap > 0 or not plain.reserved.is_empty() { continue }
+    if plain.weight == 0 or plain.min_gap > 0 or is_reserving(sources, b) { continue }
     for a, other in sources {
       if a == b { continue }
       if other.min_gap == 0 {
@@ -118,8 +121,8 @@ test "the items that are shown by key keep their ratios, as lists of repeats com
   overlap: Overlap,
   pages: List<Page>,
 ) {
-  var sources = sources_of(drawn.first_items(3).map(widened), owners)
-  sources.insert(0, Source { ..posts, weight: weights.0 + 1 })
+  others = sources_of(drawn.first_items(3).map(widened), owners)
+  var sources = led_by(Source { ..posts, weight: weights.0 + 1 }, others)
   sources.push(Source { ..posts, weight: weights.1 + 1 })
   check_history(sources, run_by_key(sources, pages.first_items(6), overlap))
 }
@@ -144,8 +147,8 @@ test "large plans keep their ratios through a drought, and as lists come and go"
   start: Many,
   pages: List<Page>,
 ) {
-  var sources = sources_of(drawn.first_items(4), [])
-  sources.insert(0, Source { ..posts, weight: weights.0 + 1 })
+  others = sources_of(drawn.first_items(4), [])
+  var sources = led_by(Source { ..posts, weight: weights.0 + 1 }, others)
   sources.push(Source { ..posts, weight: weights.1 + 1 })
   check_ratios(sources, drought(dry % sources.size, start, 3) + pages.first_items(4))
 }
@@ -156,7 +159,7 @@ fn has_missed_a_turn(sources: [Source], history: [Filled]) -> Bool {
   for position, it in history {
     taker = sources[it.source]
     is_past = counts[it.source] * sources[0].weight >= (counts[0] + 1) * taker.weight
-    if it.is_empty[0] and is_past and not taker.reserved.has(position) { return true }
+    if it.is_empty[0] and is_past and not is_placed_at(sources, it.source, position) { return true }
     counts[it.source] += 1
   }
 
@@ -179,7 +182,7 @@ fn check_comeback(sources: [Source], start: Many, dry_size: Many, pages: [Page])
   var counts = List.filled(sources.size, 0)
   for position, it in run(sources, before + after) {
     taker = sources[it.source]
-    if position < past.size or taker.reserved.has(position) { continue }
+    if position < past.size or is_placed_at(sources, it.source, position) { continue }
     counts[it.source] += 1
     expect (counts[it.source] - slack) * sources[0].weight < (counts[0] + slack) * taker.weight
   }
@@ -192,8 +195,8 @@ test "a refilled source gets its share back in a small plan" (
   sizes: (Many, Many),
   pages: List<Page>,
 ) {
-  var sources = sources_of(drawn.first_items(4).map(widened), owners)
-  sources.insert(0, Source { ..posts, weight: weight + 1 })
+  others = sources_of(drawn.first_items(4).map(widened), owners)
+  sources = led_by(Source { ..posts, weight: weight + 1 }, others)
   check_comeback(sources, sizes.0, sizes.1, pages.first_items(4))
 }
 
@@ -203,8 +206,8 @@ test "a refilled source gets its share back in a large plan" (
   sizes: (Many, Many),
   pages: List<Page>,
 ) {
-  var sources = sources_of(drawn.first_items(5), [])
-  sources.insert(0, Source { ..posts, weight: weight + 1 })
+  others = sources_of(drawn.first_items(5), [])
+  sources = led_by(Source { ..posts, weight: weight + 1 }, others)
   check_comeback(sources, sizes.0, sizes.1, pages.first_items(4))
 }
 

@@ -1,8 +1,10 @@
 // Checks that no source is left waiting while the others run ahead of it, whatever rules it has.
-// These tests only count what came out, from lists that never run out.
+// These tests only count what came out, from lists that never run out unless they start empty.
 
 import blend { Plan, Source }
-import ./drawing { Cramped, Drawn, Few, Many, Slots, Some, sources_of, widened }
+import ./drawing {
+  Cramped, Drawn, Few, Many, Slots, Some, is_placed_at, is_reserving, sources_of, widened,
+}
 
 const blend_size = 300
 
@@ -15,17 +17,17 @@ fn is_free_to_go(source: Source, last: Size?, position: Size) -> Bool {
 
 // A source that's free to go isn't passed over for one that's well ahead of it. The exception is
 // one that's catching up with a third source, whose lead doesn't come from reserved positions.
-fn check_waiting(sources: [Source]) {
-  lists = List.filled(sources.size, List.filled(blend_size, 0))
+fn check_waiting(sources: [Source], empty: Size? = none) {
+  lists = List.filled_by(sources.size, i => List.filled(if i == empty { 0 } else { blend_size }, 0))
   var counts = List.filled(sources.size, 0), lasts = List<Size?>.filled(sources.size, none)
 
   for position, taker in Plan.new(sources).blend(lists, limit: blend_size).sources {
     (count, weight) = (counts[taker], sources[taker].weight)
     is_catching_up = any i, other in sources {
-      other.reserved.is_empty() and (counts[i] - 1) * weight > count * other.weight
+      not is_reserving(sources, i) and (counts[i] - 1) * weight > count * other.weight
     }
 
-    if not is_catching_up and not sources[taker].reserved.has(position) {
+    if not is_catching_up and not is_placed_at(sources, taker, position) {
       for i, other in sources {
         if i == taker or not is_free_to_go(other, lasts[i], position) { continue }
         expect count * other.weight < (counts[i] + sources.size / 2) * weight
@@ -59,4 +61,22 @@ test "nobody is left waiting where one source reserves a lot, and the rest have 
   }
 
   check_waiting(sources_of(drawn, []))
+}
+
+test "nobody is left waiting where a stand-in covers a lot, and the rest have gaps" (
+  weight: Few,
+  between: Few,
+  spaced: List<(Many, Few)>,
+) {
+  house = Drawn { weight, when_empty: :stop, min_gap: none, slots: none, size: 0, refill: 0 }
+  slots = Slots { first: 0, between: between + 1 }
+  var drawn: List<Drawn> = [
+    Drawn { ..house, weight: 0, when_empty: :skip, slots, stand_in: 1 },
+    house,
+  ]
+  for it in spaced.first_items(5) {
+    drawn.push(Drawn { ..house, weight: it.0, min_gap: it.1 + 1 })
+  }
+
+  check_waiting(sources_of(drawn, []), empty: 0)
 }
