@@ -2,6 +2,7 @@
 
 import blend { Batch, Cursor, Plan, Source }
 import json
+import ./drawing { Cramped, Few, Some, sources_of, widened }
 import ./helpers { key_of, letters, lists_of, pattern, spelled }
 
 const posts = Source { weight: 1, when_empty: :stop }
@@ -144,4 +145,52 @@ test "sources that all have gaps keep their ratio beside a stand-in that's over 
   plan = Plan.new([news, news, promotions, Source { ..house, weight: 1 }, every_fourth])
   all = pattern(plan.blend(lists_of([999, 999, 999, 999, 0]), limit: 840))
   expect (all.count("a"), all.count("b"), all.count("c"), all.count("d")) == (300, 300, 30, 210)
+}
+
+// A call with new lists, by a plan whose stand-ins may be new too.
+data Page { limit: Some, sizes: [Few; 4], stand_ins: [Few; 4] }
+
+// This only looks at what came out, and knows nothing of turns.
+test "however stand-ins change, cursors go on, gaps hold and nobody's position is taken early" (
+  drawn: [Cramped; 4],
+  owners: List<Few>,
+  pages: List<Page>,
+) {
+  var sources = sources_of(drawn.map(widened), owners.map(it => Some(it)))
+  var cursor = Plan.new(sources).start(), history = List<Size>()
+  for page in pages {
+    for i, it in page.stand_ins {
+      sources[i].stand_in = if it == i or it == 4 { none } else { it }
+    }
+
+    var sizes = page.sizes.map(it => Size(it))
+    batch = Plan.new(sources).blend(lists_of(sizes), page.limit, reloaded(cursor))
+    for taker in batch.sources {
+      expect not history.last_items(sources[taker].min_gap).has(taker)
+      owner = sources.find_where(it => it.reserved.has(history.size))
+      if owner is some(i) and i != taker { expect sizes[i] == 0 and sources[i].when_empty == :skip }
+      if sources[taker].weight == 0 {
+        expect owner is some(i) and (i == taker or sources[i].stand_in == taker)
+      }
+
+      history.push(taker)
+      sizes[taker] -= 1
+    }
+
+    cursor = batch.next
+  }
+}
+
+test "a stand-in that can never be asked changes nothing" (
+  drawn: List<Cramped>,
+  owners: List<Some>,
+) {
+  var named = sources_of(drawn.first_items(5).map(widened), owners)
+  for edit source in named {
+    if source.stand_in is not none and not source.reserved.is_empty() { source.when_empty = :stop }
+  }
+
+  all = lists_of(drawn.first_items(5).map(it => 4 * it.size))
+  unnamed = named.map(it => Source { ..it, stand_in: none })
+  expect Plan.new(named).blend(all) == Plan.new(unnamed).blend(all)
 }
