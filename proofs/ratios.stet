@@ -113,13 +113,14 @@ spec fn State.is_possible(self) -> Bool {
   }
 }
 
-// `a` has no reserved positions, `b` has no gap, and `a` isn't far ahead of `b`.
+// `a` gets no reserved positions, `b` has no gap, and `a` isn't far ahead of `b`.
 spec fn State.keeps_in_reach(self, a: Int, b: Int) -> Bool {
   0 <= a < @standings.size
     and 0 <= b < @standings.size
     and a != b
     and @standings[a].source.weight > 0
     and @standings[a].source.reserved.size == 0
+    and (every it in @standings { not it.source.is_covered_by(a) })
     and @standings[b].source.weight > 0
     and @standings[b].source.min_gap == 0
     and not @standings[a].is_far_ahead_of(@standings[b], @leeway())

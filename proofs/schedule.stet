@@ -45,6 +45,7 @@ spec fn Schedule.follows_from(self, first: Schedule, sources: [Size]) -> Bool {
     and (every source in sources { source < @lanes.size })
     and every source, lane in first.lanes {
       @lanes[source].source == lane.source
+        and @lanes[source].is_stand_in == lane.is_stand_in
         and @lanes[source].remaining == lane.remaining - sources.count_of(source)
     }
 }
