@@ -5,12 +5,38 @@ import blend { Plan, Source }
 
 const count = 2_000_000
 
+const notices = Source { weight: 0, when_empty: :skip }
+
+fn every_tenth() -> List<Size> { List.filled_by(count / 10, i => 10 * i + 2) }
+
+// Half of the notices are missing, and a spaced source stands in for them.
+fn covers_for_missing_notices() -> Bool {
+  plan = Plan.new([
+    Source { weight: 1, when_empty: :stop },
+    Source { ..notices, reserved: every_tenth(), stand_in: 2 },
+    Source { ..notices, min_gap: 9 },
+  ])
+
+  lists = [count, count / 20, count].map(size => List.filled_by(size, i => i))
+  started = Clock.monotonic()
+  batch = plan.blend(lists, limit: count)
+  Log.line("blended {batch.items.size} items with a stand-in in {Clock.monotonic() - started}")
+
+  batch.sources
+    == List.filled_by(count, i => Size(if i % 10 != 2 { 0 } else if i < count / 2 { 1 } else { 2 }))
+}
+
 fn main() -> u8 {
+  if not covers_for_missing_notices() {
+    Log.line("the stand-in got the wrong positions")
+    return 1
+  }
+
   plan = Plan.new([
     Source { weight: 5, when_empty: :stop },
     Source { weight: 2, when_empty: :skip },
     Source { weight: 2, when_empty: :skip, min_gap: 5 },
-    Source { weight: 0, when_empty: :skip, reserved: List.filled_by(count / 10, i => 10 * i + 2) },
+    Source { ..notices, reserved: every_tenth() },
   ])
 
   lists = List.filled(4, List.filled_by(count, i => i))

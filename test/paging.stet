@@ -20,6 +20,11 @@ fn huge_feeds() -> List<Feed> {
   [
     Feed { name: "a million reserved positions", third: reserving },
     Feed { name: "those of a skipped source", third: reserving, third_size: 0 },
+    Feed {
+      name: "those with a stand-in",
+      third: Source { ..reserving, stand_in: 1 },
+      third_size: 0,
+    },
     Feed { name: "those of a spaced source", third: Source { ..reserving, weight: 1, min_gap: 3 } },
     Feed { name: "those that are mostly past", third: reserving, first_position: 9_000_000 },
     Feed { name: "a huge gap", third: Source { ..notices, weight: 1, min_gap: 1 << 40 } },
