@@ -35,9 +35,12 @@ mix several kinds.
 | `when_empty` | `:stop` ends the batch when the empty source's turn comes, so that you can refill it and go on as if nothing had happened. `:skip` gives its turns and reserved positions to the others, and it doesn't get them back if it's refilled. |
 | `reserved` | Positions that go to this source, counted from 0 at the start of the first batch. No item is held back for them, so give a source weight 0 if its items belong nowhere else. |
 | `min_gap` | The fewest other items between any two of its own. This outranks its weight. |
+| `stand_in` | The index of another source, which takes this one's reserved positions while it's skipped. See [Stand-ins](#stand-ins). |
 
-`Plan.new` fails if two sources reserve one position, or a source's reserved positions are closer
-than its gap. When two sources are equally far behind, the earlier one goes first.
+`Plan.new` fails if two sources reserve one position, a source's reserved positions are closer than
+its gap, or a source's stand-in is itself or isn't in the plan. When two sources are equally far
+behind, the earlier one goes first. The placement rules are reserved positions, a gap and being a
+stand-in.
 
 ## Batches
 `plan.blend(lists, limit: n, from: cursor)` takes one list for each source. Both `limit` and `from`
@@ -59,6 +62,42 @@ leaving out a source such as promotions. If that matters, keep it on the server 
 A batch takes time in proportion to its size times the number of sources, plus the size of the
 lists. Two million items from four sources take about 0.2 s. For small pages, pass in a few pages'
 worth of each list and not millions of items.
+
+## Stand-ins
+When a `:skip` source has run out, its reserved positions go to whichever source is furthest behind.
+To choose who gets them, name a stand-in.
+
+```stet
+import feeds/blend { Plan, Source }
+
+fn main() {
+  plan = Plan.new([
+    Source { weight: 1, when_empty: :stop },  // Posts,
+    Source { weight: 0, when_empty: :skip, reserved: [1, 4, 7], stand_in: 2 },  // paid promotions,
+    Source { weight: 0, when_empty: :skip },  // and house promotions for when those run out.
+  ])
+
+  posts: List<Text> = ["p1", "p2", "p3", "p4", "p5", "p6"]
+  first = plan.blend([posts, ["paid1"], ["house1", "house2"]], limit: 5)
+  Console.print(first.items.join(" "))  // p1 paid1 p2 p3 house1
+  Console.print("{first.sources}")  // [0, 1, 0, 0, 2]
+
+  second = plan.blend([first.leftovers[0], ["paid2"], first.leftovers[2]], from: first.next)
+  Console.print(second.items.join(" "))  // p4 p5 paid2 p6
+}
+```
+- **What's covered.** Only reserved positions are, and only while the source is empty. Its turns by
+  weight go to the others. An empty `:stop` source ends the batch, so its stand-in is never used.
+- **Shares.** The item is marked with the stand-in's index, and counts toward the stand-in's share
+  as its own reserved items do. A stand-in may have weight 0, and may serve several sources.
+- **An empty stand-in.** Its own `when_empty` applies: `:stop` ends the batch and names it, and
+  `:skip` gives the position to the others. Its own stand-in isn't asked.
+- **A stand-in's gap still holds.** If the position is too close to its latest item, or to a
+  position that it has reserved, it isn't asked, and the position goes to the others. That's so even
+  if it's an empty `:stop` source. To have it cover every position, give it no gap.
+- **By key.** A source that's emptied by dropping has run out, and its stand-in then drops the
+  repeats at its own front as usual.
+- **Cursors.** You can add, change or remove a stand-in between batches.
 
 ## Showing an item once
 `plan.blend` never compares items. If one can be in two lists, or come back in a refill, call
@@ -123,22 +162,27 @@ up when a skipped source that missed a whole turn is refilled.
 ## Reserved items count toward their source's share
 If they come to more than that share, the source waits for the rest to catch up, and only gets a
 position that none of them can take. The rest keep their ratio meanwhile, as far as their gaps
-allow.
+allow. The same goes for a stand-in, and the positions that it covers.
 
 ## What's proved
 These hold for every plan and for lists of any length. They're checked with Int items, and the
-first with Text too. The claims are on `Plan.new` and `Plan.blend`, and in parts/laws.stet and
-parts/ratio_laws.stet.
+first with Text too. The claims are on `Plan.new` and `Plan.blend`, and in parts/laws.stet,
+parts/ratio_laws.stet and parts/stand_in_laws.stet.
 - Every source keeps its order, and each entry of each list is either in the batch once, marked
   with its source, or in the leftovers.
 - A position that isn't reserved goes to the permitted source that's furthest behind its share,
-  as parts/rules.stet defines those words. A batch ends exactly when its `ending` says, and never
-  with `:none_permitted` while a source with a weight and no gap has items.
+  as parts/rules.stet defines those words, which count the items that stand in. A batch ends exactly
+  when its `ending` says, and never with `:none_permitted` while a source with a weight and no gap
+  has items.
 - Without placement rules, and while the lists last, each full cycle from the start holds exactly
   the weighted counts.
 - A reserved position goes to its source, unless that has run out and its policy is `:skip`. The
   blend may end before it gets that far.
-- No two items of a source are closer than its gap, with or without refills.
+- If it has run out, the position goes to its stand-in, where that has an item and its gap leaves
+  room. If there's room, but the stand-in is an empty `:stop` source, the batch ends and names it.
+- A source of weight 0 gets only its own reserved positions, and those of the `:skip` sources that
+  name it as their stand-in.
+- No two items of a source are closer than its gap, with or without refills or stand-ins.
 - Blending the leftovers from the cursor gives the same items, sources, leftovers and cursor as
   blending once.
 - Appending to the leftovers is the same as having had those items all along, for a `:stop` source
@@ -149,13 +193,15 @@ parts/ratio_laws.stet.
 - A plan is refused exactly for the reasons above, or for too much weight.
 - A plan accepts its own cursors for the first 2^55 positions, and none from a plan with other
   weights or gaps. It refuses just those that are past that position or break `Cursor.suits` in
-  parts/rules.stet, which shares no code with the check.
+  parts/rules.stet, which shares no code with the check. Changing stand-ins doesn't make it refuse
+  one.
 - Every cursor reads back from its JSON unchanged.
 - A batch without keys passes on its cursor's keys unchanged.
 - A blend always ends, and never panics or overflows, even from a forged cursor.
 
 These hold by key. They're checked with items that are a number and any key or none, and your own
-`key_of` is up to you. The claims are on `Plan.blend_by_key`, and in the parts/key_*laws.stet files.
+`key_of` is up to you. The claims are on `Plan.blend_by_key`, and in the parts/key_*laws.stet files
+and parts/stand_in_laws.stet.
 - It shows and drops just what parts/key_rules.stet says, ends exactly when its `ending` says, and
   refuses the same calls as `blend`. It always ends, and never panics.
 - Each entry of each list is in just one of the batch, the dropped items and the leftovers, in its
@@ -165,7 +211,9 @@ These hold by key. They're checked with items that are a number and any key or n
 - If `key_of` always returns none, and there's no memory, it gives just what `blend` does.
 - The items shown keep their gaps and the bound on ratios, and the batch doesn't end with
   `:none_permitted` while a source with a weight and no gap has items. A reserved position goes to
-  its source, unless that's `:skip` and has nothing more to show.
+  its source, unless that's `:skip` and has nothing more to show. Then it goes to the stand-in, unless
+  that one's gap leaves no room, or it too is `:skip` and has nothing more to show. A source of
+  weight 0 gets no other positions.
 - With the same memory, batches give the same items, sources, dropped items, leftovers and cursor as
   blending once. So do the refills above, if the batch after one has a limit other than 0.
 
@@ -175,14 +223,17 @@ the way. No proof covers running out of memory.
 
 ## What's only tested
 - A refilled `:skip` source that has placement rules of its own doesn't flood the blend. As `a`, it
-  keeps the bound above, not counting its reserved positions. If it has a gap, that's for stretches
-  that begin after an item of `b` that came while it was skipped. The bound isn't promised for a `b`
-  that has placement rules.
+  keeps the bound above, not counting the reserved positions that it has or covers. If it has a gap,
+  that's for stretches that begin after an item of `b` that came while it was skipped. The bound
+  isn't promised for a `b` that has placement rules.
 - A refilled `:skip` source without placement rules gets its share back. If it missed a whole turn,
   then from its refill on, every other source keeps the bound against it, not counting reserved
   positions.
-- Only reserved positions put a source so far ahead that it has to wait for the others.
-- A source with a gap isn't left out because another has reserved more than its share.
+- Only reserved positions, its own or those that it covers, put a source so far ahead that it has to
+  wait for the others.
+- A source with a gap isn't left out because another has reserved or covered more than its share.
+- Gaps hold across batches whose stand-ins differ, and a stand-in that can never be asked changes
+  nothing.
 - By key, each full cycle holds exactly the weighted counts, under the same conditions as without.
 - Feeds that change their memory, or mix in batches without keys. Each of their batches is proved to
   follow its rules, but what that adds up to is only tested.
@@ -193,7 +244,7 @@ the way. No proof covers running out of memory.
   hand.
 
 The tests also compare generated plans, batches and refills with a slow model, for up to six sources
-with weights and gaps up to 100, with and without keys.
+with weights and gaps up to 100, with and without keys and stand-ins.
 
 ## Releasing your program
 That a program which calls the package can be released is only tested. slow/install.sh adds the
