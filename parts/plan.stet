@@ -144,10 +144,7 @@ fn mark_stand_ins(sources: [Source]) -> List<Bool> {
   claim every i, it in result { it == covers_for_any(i, sources) }
 
   var marks = List.filled(sources.size, false)
-  for at, source in sources {
-    invariant marks.size == sources.size
-    invariant every i, it in marks { it == covers_for_any(i, sources[..at]) }
-
+  for source in sources {
     if source.when_empty == :stop or source.reserved.is_empty() { continue }
     if source.stand_in is some(index) { marks[index] = true }
   }

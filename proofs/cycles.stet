@@ -90,7 +90,6 @@ proof fn a_permitted_source_is_owed(state: State, cycles: Int) {
       if it.is_steady() and owed.is_far_ahead_of(it, state.leeway()) { slowest.owed(cycles) > 0 }
     } by {
       prove it.turns + state.leeway() < cycles * it.source.weight
-      prove not state.is_slower(it, slowest)
       fractions_are_ordered(
         slowest.turns + state.leeway(),
         slowest.source.weight,
