@@ -1,10 +1,10 @@
 # Notes
 
 ## Open questions
-- What if a stand-in has a gap, and the position is too close to its latest item or to one of its own
-  reserved positions? The ticket gives it the position, but rules 4 and 5 outrank that. So it isn't
-  asked: the position goes to the others, it drops no repeats, and it doesn't end the batch even if
-  it's an empty `:stop` source. Nor is it held back beforehand to make room for such a position.
+- What if a stand-in has a gap, and the position is too close to its latest item or to one of its
+  own reserved positions? The ticket gives it the position, but rules 4 and 5 outrank that. So it
+  isn't asked: the position goes to the others, it drops no repeats, and it doesn't end the batch
+  even if it's an empty `:stop` source. Nor is it held back beforehand to make room.
 
 ## Rules that must always hold
 1. Every source keeps its own order, and each of my items is in exactly one of the blend, the

@@ -32,7 +32,7 @@ mix several kinds.
 | Field | Meaning |
 |-|-|
 | `weight` | Its items in each cycle. With 0, it only fills reserved positions. The weights may add up to 1,000,000,000. |
-| `when_empty` | `:stop` ends the batch when the empty source's turn comes, so that you can refill it and go on as if nothing had happened. `:skip` gives its turns and reserved positions to the others, and it doesn't get them back if it's refilled. |
+| `when_empty` | `:stop` ends the batch when the empty source's turn comes, so that you can refill it and go on as if nothing had happened. `:skip` gives its turns to the others, and its reserved positions too unless a stand-in takes them. It doesn't get those back if it's refilled. |
 | `reserved` | Positions that go to this source, counted from 0 at the start of the first batch. No item is held back for them, so give a source weight 0 if its items belong nowhere else. |
 | `min_gap` | The fewest other items between any two of its own. This outranks its weight. |
 | `stand_in` | The index of another source, which takes this one's reserved positions while it's skipped. See [Stand-ins](#stand-ins). |
@@ -178,8 +178,9 @@ parts/ratio_laws.stet and parts/stand_in_laws.stet.
   the weighted counts.
 - A reserved position goes to its source, unless that has run out and its policy is `:skip`. The
   blend may end before it gets that far.
-- If it has run out, the position goes to its stand-in, where that has an item and its gap leaves
-  room. If there's room, but the stand-in is an empty `:stop` source, the batch ends and names it.
+- Once a `:skip` source has run out, its reserved position goes to its stand-in, if that has an item
+  and its gap leaves room. If there's room, but the stand-in is an empty `:stop` source, the batch
+  ends and names it.
 - A source of weight 0 gets only its own reserved positions, and those of the `:skip` sources that
   name it as their stand-in.
 - No two items of a source are closer than its gap, with or without refills or stand-ins.
@@ -211,9 +212,9 @@ and parts/stand_in_laws.stet.
 - If `key_of` always returns none, and there's no memory, it gives just what `blend` does.
 - The items shown keep their gaps and the bound on ratios, and the batch doesn't end with
   `:none_permitted` while a source with a weight and no gap has items. A reserved position goes to
-  its source, unless that's `:skip` and has nothing more to show. Then it goes to the stand-in, unless
-  that one's gap leaves no room, or it too is `:skip` and has nothing more to show. A source of
-  weight 0 gets no other positions.
+  its source, unless that's `:skip` and has nothing more to show. Then it goes to the stand-in,
+  unless that one's gap leaves no room, or it too is `:skip` and has nothing more to show. A source
+  of weight 0 gets no other positions.
 - With the same memory, batches give the same items, sources, dropped items, leftovers and cursor as
   blending once. So do the refills above, if the batch after one has a limit other than 0.
 
