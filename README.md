@@ -170,10 +170,11 @@ first with Text too. The claims are on `Plan.new` and `Plan.blend`, and in parts
 parts/ratio_laws.stet and parts/stand_in_laws.stet.
 - Every source keeps its order, and each entry of each list is either in the batch once, marked
   with its source, or in the leftovers.
-- A position that isn't reserved goes to the permitted source that's furthest behind its share,
-  as parts/rules.stet defines those words, which count the items that stand in. A batch ends exactly
-  when its `ending` says, and never with `:none_permitted` while a source with a weight and no gap
-  has items.
+- A position that isn't reserved goes to the permitted source that's furthest behind its share.
+  parts/rules.stet defines "permitted" and "share". That alone doesn't prove that a source with
+  placement rules gets its share.
+- A batch ends exactly when its `ending` says, and never with `:none_permitted` while a source with
+  a weight and no gap has items.
 - Without placement rules, and while the lists last, each full cycle from the start holds exactly
   the weighted counts.
 - A reserved position goes to its source, unless that has run out and its policy is `:skip`. The
@@ -188,21 +189,22 @@ parts/ratio_laws.stet and parts/stand_in_laws.stet.
   blending once.
 - Appending to the leftovers is the same as having had those items all along, for a `:stop` source
   even if it ran out, and for a `:skip` source that still had an item left.
-- Two sources without placement rules keep their ratio within the bound above. So one that's
-  refilled doesn't crowd out the other, and they keep their ratio while a third is skipped, held
-  back or in many reserved positions.
-- A plan is refused exactly for the reasons above, or for too much weight.
-- A plan accepts its own cursors for the first 2^55 positions, and none from a plan with other
-  weights or gaps. It refuses just those that are past that position or break `Cursor.suits` in
-  parts/rules.stet, which shares no code with the check. Changing stand-ins doesn't make it refuse
-  one.
+- Two sources that have no gap or reserved positions, and aren't stand-ins, keep their ratio within
+  [the bound above](#how-closely-a-ratio-is-kept). So one that's refilled doesn't crowd out the
+  other, and they keep their ratio while a third is skipped, held back or in many reserved
+  positions.
+- A plan is refused exactly for the reasons under [Sources](#sources), which include too much
+  weight.
+- A plan accepts its own cursors for the first 2^55 positions, even if its stand-ins have changed.
+  It accepts none from a plan with other weights or gaps. `Cursor.suits` in parts/rules.stet says
+  exactly which others it refuses.
 - Every cursor reads back from its JSON unchanged.
 - A batch without keys passes on its cursor's keys unchanged.
 - A blend always ends, and never panics or overflows, even from a forged cursor.
 
-These hold by key. They're checked with items that are a number and any key or none, and your own
-`key_of` is up to you. The claims are on `Plan.blend_by_key`, and in the parts/key_*laws.stet files
-and parts/stand_in_laws.stet.
+These hold by key. They're checked with items that hold a number and an optional key. Nothing is
+proved about your own `key_of`. The claims are on `Plan.blend_by_key`, and in the
+parts/key_*laws.stet files and parts/stand_in_laws.stet.
 - It shows and drops just what parts/key_rules.stet says, ends exactly when its `ending` says, and
   refuses the same calls as `blend`. It always ends, and never panics.
 - Each entry of each list is in just one of the batch, the dropped items and the leftovers, in its
@@ -211,16 +213,16 @@ and parts/stand_in_laws.stet.
   refills. Only repeats are dropped, and the cursor holds just the keys within that memory.
 - If `key_of` always returns none, and there's no memory, it gives just what `blend` does.
 - The items shown keep their gaps and the bound on ratios, and the batch doesn't end with
-  `:none_permitted` while a source with a weight and no gap has items. A reserved position goes to
-  its source, unless that's `:skip` and has nothing more to show. Then it goes to the stand-in,
-  unless that one's gap leaves no room, or it too is `:skip` and has nothing more to show. A source
-  of weight 0 gets no other positions.
+  `:none_permitted` while a source with a weight and no gap has items.
+- A reserved position goes to its source, unless that's `:skip` and has nothing more to show. Then
+  it goes to the stand-in, unless that one's gap leaves no room, or it too is `:skip` and has
+  nothing more to show. A source of weight 0 gets no other positions.
 - With the same memory, batches give the same items, sources, dropped items, leftovers and cursor as
   blending once. So do the refills above, if the batch after one has a limit other than 0.
 
-The laws about gaps, ratios and repeats are proved at the start and for one more batch. So they
-cover any number of batches by one plan, but not a cursor that was edited or a plan that changed on
-the way. No proof covers running out of memory.
+The rules about gaps, ratios and repeats are proved for any number of batches by one plan. They
+don't cover a cursor that was edited, or a plan that changed on the way, even if only a stand-in
+changed. No proof covers running out of memory.
 
 ## What's only tested
 - A refilled `:skip` source that has placement rules of its own doesn't flood the blend. As `a`, it
@@ -233,6 +235,8 @@ the way. No proof covers running out of memory.
 - Only reserved positions, its own or those that it covers, put a source so far ahead that it has to
   wait for the others.
 - A source with a gap isn't left out because another has reserved or covered more than its share.
+  That's only tested for one plan. It can fail once that other source stops being a stand-in, or its
+  reserved positions are removed from the plan, as REVIEWS.md shows.
 - Gaps hold across batches whose stand-ins differ, and a stand-in that can never be asked changes
   nothing.
 - By key, each full cycle holds exactly the weighted counts, under the same conditions as without.
