@@ -73,3 +73,77 @@ README.md or NOTES.md gives each of these, so they aren't bugs.
   of one key. None was slower than README.md leads one to expect.
 - slow/install.sh, and releasing other callers. Borrowed items, such as the `Str`s of `lines()`,
   don't compile, though README.md says "any one type". The compiler says to copy them.
+
+## 2027-01-07, at 738688b, a second look
+The code is as it was in the review above, whose bug is still open. That bug also shows if its
+second plan keeps the stand-in, and only changes the paid source from `:skip` to `:stop`.
+
+### Bug: keeping small batches from `plan.blend` runs out of memory
+**Input.** A feed has 10,000 suggestions, and its posts are fetched ten at a time. It's refilled
+whenever the posts run out, as README.md describes for `:stop`, and each batch's items are kept.
+
+```stet
+import tasks
+import feeds/blend { Plan, Source }
+
+fn count_feed() -> Int {
+  plan =
+    Plan.new([Source { weight: 5, when_empty: :stop }, Source { weight: 2, when_empty: :skip }])
+
+  var lists: List<List<Text>> = [[], List.filled(10_000, "suggestion")]
+  var cursor = plan.start(), pages = List<List<Text>>()
+  for _ in 0..1000 {
+    lists[0].grow_by(10, "post")
+    page = plan.blend(lists, from: cursor)
+    (lists, cursor) = (page.leftovers, page.next)
+    pages.push(page.items)
+  }
+
+  pages.sum(items => items.size)
+}
+
+fn main() {
+  count = tasks.isolated(limits: tasks.Limits { memory: 64 << 20 }, () => count_feed())
+  Console.print("{count}")
+}
+```
+
+**The right answer** is 14000, since those are 14,000 short texts. With
+`plan.blend_by_key(lists, _ => none, from: cursor)`, which README.md says gives just what `blend`
+does, it prints that within a limit of 1 MiB. With the package as it was before 3a46c11, it does so
+within 2 MiB. README.md advises short lists for small pages, but only to save time.
+
+**What it did.** It stopped with "the work ran out of memory" and exit code 1, before its 300th
+batch. Each batch of 14 items takes about 200 KB, so 128 MiB isn't enough either. It also stops:
+- with `limit: 14_000`, though not with `limit: 20`;
+- in a server with its default limits, where a route that makes 2,000 refills answers 507;
+- as Wasm with its default limits, for 50,000 records and 2,000 refills, which work by key.
+
+I didn't see it in a native program with no limit on its tasks' memory, or in a JavaScript build.
+
+### For the owner to decide
+README.md or NOTES.md gives each of these, so they aren't bugs.
+- **Refilling a source of weight 0 can hide a source that has no placement rules.** Take posts of
+  weight 1, videos of weight 5 and gap 1, and paid items of weight 0 that reserve every odd
+  position. If the paid list is empty for 1,000 positions and is then refilled, the next post comes
+  after 4,004 more. Had it never been empty, one in 12 would be a post. The videos are catching up,
+  and a source of weight 0 never misses a turn, so its refill doesn't stop that.
+- **A feed whose sources all have gaps can end for good, with every list full.** Take two sources
+  of weight 1 and gap 1, of which the first reserves position 5. The blend is A B A B and then
+  `:none_permitted`, and the next batch is empty too. B A B A B A would keep every rule.
+  Weights of 1 with gaps of 1, 3 and 3 end at A B C A, though A B A C could go on for ever.
+- **Paging by key without a memory gets slow.** 100,000 items in pages of 20 took 20 s, and 0.15 s
+  with `memory: 500`.
+
+### What else I tried, and found right
+- Builds as JavaScript and as Wasm. Each matched a separate model in Python on 20,000 batches, with
+  weights up to 100,000,000 and a cursor that went through JSON. Positions past 2^53 stay exact.
+- On that model, README.md's tested rules on flooding, getting a share back and being far ahead, in
+  250,000 feeds with droughts, stand-ins, up to 9 sources and weights up to 1,000.
+- Releasing a web page, a server and a Python library that call the package, and `stet prove deps`.
+- Releasing callers with claims of their own for ten types of item, with and without
+  `must only panic explicitly`, and one whose claim relies on `blend_by_key`'s.
+- Cursors inside a caller's own JSON record, read by `decode`, `decode_strict` and `decode_saved`.
+  They held 3,000,000 keys, keys of 4,000 bytes, keys that collide in simple hashes, or every
+  Unicode character.
+- A plan that's a `const`, and one that reserves a million multiples of 2^32 in falling order.
