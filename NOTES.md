@@ -41,6 +41,8 @@
 18. A plan is refused if a source names itself as its stand-in, or an index that isn't in the plan,
     and the error says which source did.
 19. A plan without stand-ins isn't changed or slowed by them.
+20. The items and sources that I keep from a batch take memory in proportion to that batch, whatever
+    the limit and however long the lists.
 
 ## Other rules
 - Shares are divided among the permitted sources alone, so posts and suggestions stay at five to two

@@ -84,7 +84,10 @@ pub fn Plan.blend<T: Owned>(
   prove schedule.state() == @state(cursor, lists)
   schedule.resume()
   reverse_each(edit lists)
-  (items, sources, ending) = schedule.run(edit lists, limit)
+  room = schedule.room(limit)
+  var (items, sources, ending) = schedule.run(edit lists, limit, room)
+  free_spare_room(edit items, room)
+  free_spare_room(edit sources, room)
   reverse_each(edit lists)
   next = schedule.cursor(cursor.shown)
   prove schedule.state() == @state(next, lists)
@@ -97,6 +100,7 @@ fn Schedule.run<T: Owned>(
   edit self,
   edit waiting: List<List<T>>,
   limit: Size?,
+  room: Size,
 ) -> (List<T>, List<Size>, Ending) {
   proved require @is_valid() and @position <= farthest_start and @has_counts_of(waiting)
   claim @follows_from(old self, result.1) and @has_counts_of(waiting)
@@ -104,7 +108,6 @@ fn Schedule.run<T: Owned>(
   claim @state().ends_with(result.2, result.1.size, limit)
 
   var items = List<T>(), sources = List<Size>()
-  room = @room(limit)
   items.reserve(room)
   sources.reserve(room)
 
@@ -124,6 +127,14 @@ fn Schedule.run<T: Owned>(
   }
 
   (items, sources, :full)
+}
+
+// A caller may keep many of the lists that it's given, so they hold no more spare room than if
+// they'd grown by doubling.
+fn free_spare_room<T: Owned>(edit list: List<T>, room: Size) {
+  claim identical(list, old list)
+
+  if 2 * list.size < room { list.shrink_to_fit() }
 }
 
 fn reverse_each<T: Owned>(edit lists: List<List<T>>) {

@@ -78,3 +78,14 @@ test "what's kept of a batch is in proportion to it, however it ended and whatev
 
   expect kept == count * size
 }
+
+test "a cursor keeps no room for the keys that it has forgotten" {
+  plan = Plan.new([Source { weight: 1, when_empty: :stop }])
+  lists: List<List<Int>> = [List.filled_by(1000, i => i)]
+  count = tasks.isolated(
+    Limits { memory: 512 << 10 },
+    () => List.filled_by(50, _ => plan.blend_by_key(lists, it => "{it}", memory: 5).next).size,
+  )
+
+  expect count == 50
+}
