@@ -41,3 +41,30 @@ data SavedCursor is Json { shown: List<SavedKey> = [] }
 pub fn saved_keys(cursor: Cursor) -> List<(Text, Size)> {
   json.decode<SavedCursor>(json.encode(cursor)).shown.map(it => (it.key, it.position))
 }
+
+// A batch, with how many items are added to each list before it.
+pub data Round { sources: List<Source>, added: List<Size>, limit: Size }
+
+// Returns the sources of the last round's items, and expects the same by key and from saved cursors.
+pub fn last_sources(rounds: [Round]) -> List<Size> {
+  var lists = rounds[0].sources.map(_ => List<Text>()), sources = List<Size>()
+  var cursor = Plan.new(rounds[0].sources).start()
+  for number, round in rounds {
+    for i, size in round.added { lists[i] += List.filled_by(size, it => "{number}/{i}/{it}") }
+
+    plan = Plan.new(round.sources)
+    batch = plan.blend(lists, round.limit, cursor)
+    saved = json.decode<Cursor>(json.encode(cursor))
+    keyed = plan.blend_by_key(lists, item => item, round.limit, saved, memory: 0)
+    expect keyed.items == batch.items and keyed.next == batch.next
+    (sources, lists, cursor) = (batch.sources, batch.leftovers, batch.next)
+  }
+
+  sources
+}
+
+// Returns how many items each source had in the last round.
+pub fn last_counts(rounds: [Round]) -> List<Int> {
+  sources = last_sources(rounds)
+  List.filled_by(rounds[0].sources.size, i => sources.count(it => it == i))
+}
