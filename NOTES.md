@@ -43,6 +43,8 @@
 19. A plan without stand-ins isn't changed or slowed by them.
 20. The items and sources that I keep from a batch take memory in proportion to that batch, whatever
     the limit and however long the lists.
+21. A source with a gap isn't left out because another has reserved or covered more than its share,
+    even if I change stand-ins, policies or reserved positions between batches.
 
 ## Other rules
 - Shares are divided among the permitted sources alone, so posts and suggestions stay at five to two
@@ -53,8 +55,9 @@
   each skipped one is brought up to as many cycles' worth of turns as that source has, rounded down.
 - A source is far ahead, and only gets reserved positions, if without its latest turn it has as many
   cycles' worth as another would have with `n / 2` more turns, for `n` sources, rounded down. That
-  other source has to have a weight and not be skipped. If it has a gap, only stand-ins and sources
-  that reserve positions wait for it, and only where that gap lets it go.
+  other source has to have a weight and not be skipped. If it has a gap, only stand-ins, sources
+  that reserve positions and those that have ever filled one wait for it, and only where that gap
+  lets it go.
 - A stand-in that can never be asked, because its source is `:stop` or reserves nothing, changes
   nothing in the blend. Its index is still checked.
 - A position that's listed twice for one source is reserved once.

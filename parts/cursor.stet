@@ -30,6 +30,9 @@ data Progress {
   turns: i128,  // Its items so far, and the turns that it forfeited while it was skipped.
   last_position: Size? = none,  // Where its latest item is.
   awaits_refill: Bool = false,  // It has forfeited a turn, and hasn't been refilled since.
+
+  // How many of its items are in reserved positions, its own or another's, if any are.
+  reserved_items: Size? = none,
 }
 
 // Returns the cursor of a blend that has no items yet.
@@ -64,10 +67,11 @@ fn Source.accepts(self, progress: Progress, position: Size) -> Bool {
     and @is_spaced(progress.last_position, @next_reserved(position))
 }
 
-// No source has more than a cycle's worth of turns for each position, or an item in the future. One
-// without a weight has no turns to forfeit.
+// No source has more than a cycle's worth of turns for each position, or an item in the future, or
+// more items than there were positions. One without a weight has no turns to forfeit.
 fn Progress.is_possible(self, position: Size) -> Bool {
   0 <= @turns <= i128(max(@weight, 1)) * position
     and (@last_position is not some(last) or last < position)
     and (@weight > 0 or not @awaits_refill)
+    and (@reserved_items else 0) <= position
 }

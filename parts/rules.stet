@@ -15,6 +15,7 @@ spec fn Progress.suits(self, source: Source, position: Int) -> Bool {
     and @min_gap == source.min_gap
     and 0 <= @turns <= max(source.weight, 1) * position
     and (source.weight > 0 or not @awaits_refill)
+    and (@reserved_items else 0) <= position
     and (@last_position is not some(last)
       or (last < position and every reserved in source.reserved {
         reserved < position or reserved - last > source.min_gap
@@ -37,6 +38,7 @@ pub spec data Standing {
   turns: Int,
   last_position: Int?,
   awaits_refill: Bool,
+  reserved_items: Int?,
   remaining: Int,
 }
 
@@ -52,6 +54,7 @@ pub spec fn Plan.state<T: Exact>(self, cursor: Cursor, lists: [List<T>]) -> Stat
       turns: cursor.progress[i].turns,
       last_position: cursor.progress[i].last_position,
       awaits_refill: cursor.progress[i].awaits_refill,
+      reserved_items: cursor.progress[i].reserved_items,
       remaining: lists[i].size,
     })
 
@@ -93,8 +96,10 @@ spec fn Standing.is_far_ahead_of(self, other: Standing, leeway: Int) -> Bool {
 
 spec fn State.leeway(self) -> Int { @standings.size / 2 }
 
-// It can get reserved positions, whether its own or another's.
-spec fn Standing.is_reserving(self) -> Bool { @source.reserved.size > 0 or @is_stand_in }
+// It can get reserved positions, whether its own or another's, or had some under an earlier plan.
+spec fn Standing.is_reserving(self) -> Bool {
+  @source.reserved.size > 0 or @is_stand_in or @reserved_items is not none
+}
 
 // Every source waits for a steady one. One that's reserving also waits for a spaced one that could
 // go now.
@@ -173,8 +178,14 @@ pub spec fn State.is_stopped(self) -> Bool {
   @due() is not some(due) or @standings[due].remaining <= 0
 }
 
-spec fn Standing.having_taken(self, position: Int) -> Standing {
-  Standing { ..self, turns: @turns + 1, last_position: position, remaining: @remaining - 1 }
+spec fn Standing.having_taken(self, position: Int, is_reserved: Bool) -> Standing {
+  Standing {
+    ..self,
+    turns: @turns + 1,
+    last_position: position,
+    reserved_items: if is_reserved { (@reserved_items else 0) + 1 } else { @reserved_items },
+    remaining: @remaining - 1,
+  }
 }
 
 // Its turns once it has at least as many cycles' worth as `pace`, rounded down.
@@ -227,7 +238,7 @@ spec fn State.next(self) -> State {
   others = if @owner() is none { @standings.map(it => it.level_with(chosen)) } else { @standings }
   State {
     position: @position + 1,
-    standings: others.with_item_at(due, chosen.having_taken(@position)),
+    standings: others.with_item_at(due, chosen.having_taken(@position, @owner() is not none)),
   }
 }
 

@@ -47,7 +47,7 @@ inline fn Schedule.take_turn(edit self, due: Size, is_reserved: Bool) {
   }
 
   if not is_reserved { @forfeit_skipped_turns(due) }
-  @advance(due)
+  @advance(due, is_reserved)
 }
 
 fn Lane.is_skipped(self) -> Bool { @remaining == 0 and @source.when_empty == :skip }
@@ -170,7 +170,7 @@ fn Schedule.leading_refilled(self) -> Size? {
 }
 
 // Gives the next position to a source that has an item.
-fn Schedule.advance(edit self, chosen: Size) {
+fn Schedule.advance(edit self, chosen: Size, is_reserved: Bool) {
   proved require @is_valid() and @position < 1 << 56
   proved require chosen < @lanes.size and @lanes[chosen].remaining > 0
 
@@ -178,6 +178,10 @@ fn Schedule.advance(edit self, chosen: Size) {
   lane.remaining -= 1
   lane.progress.turns += 1
   lane.progress.last_position = @position
+  if is_reserved {
+    lane.progress.reserved_items = (lane.progress.reserved_items else 0) + 1
+  }
+
   @position += 1
 }
 

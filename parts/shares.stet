@@ -77,7 +77,8 @@ fn Lane.competes(self, position: Size, limits: Limits) -> Bool {
   proved require @is_free_at(position) and @is_bounded() and limits.fit()
   claim result == @standing().competes(position, limits)
 
-  is_reserving = @is_stand_in or not @source.reserved.is_empty()
+  is_reserving =
+    @is_stand_in or not @source.reserved.is_empty() or @progress.reserved_items is not none
   limit = if is_reserving { limits.reserving } else { limits.others }
   @is_ready(position)
     and (limit is not some(most)
@@ -97,7 +98,8 @@ fn Lane.is_ready(self, position: Size) -> Bool {
 data Cycles { turns: i128, weight: Size }
 
 // How far ahead a source may be and still compete, if it reserves positions and if it doesn't.
-// A stand-in counts as reserving those that it covers.
+// A stand-in counts as reserving those that it covers. So does a source that has had any, since its
+// lead outlasts a change of plan.
 data Limits { reserving: Cycles? = none, others: Cycles? = none }
 
 // How many turns a source may trail by before the others wait for it. This is enough that weights

@@ -27,6 +27,7 @@ spec fn Lane.standing(self) -> Standing {
     turns: @progress.turns,
     last_position: @progress.last_position,
     awaits_refill: @progress.awaits_refill,
+    reserved_items: @progress.reserved_items,
     remaining: @remaining,
   }
 }

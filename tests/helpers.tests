@@ -45,7 +45,7 @@ pub fn saved_keys(cursor: Cursor) -> List<(Text, Size)> {
 // A batch, with how many items are added to each list before it.
 pub data Round { sources: List<Source>, added: List<Size>, limit: Size }
 
-// Returns the sources of the last round's items, and expects the same by key and from saved cursors.
+// Returns the last round's sources, and expects the same by key and from a saved cursor.
 pub fn last_sources(rounds: [Round]) -> List<Size> {
   var lists = rounds[0].sources.map(_ => List<Text>()), sources = List<Size>()
   var cursor = Plan.new(rounds[0].sources).start()

@@ -68,6 +68,24 @@ test "a source can forfeit more turns than 32 bits hold, and still be saved" {
 const saved_with_keys =
   saved.trim_suffix("}") + `,"shown":[{"key":"a","position":0},{"key":"x","position":1}]}`
 
+fn pinned_feed() -> Plan {
+  Plan.new([
+    Source { weight: 2, when_empty: :stop },
+    Source { weight: 1, when_empty: :skip, min_gap: 3, reserved: [1] },
+  ])
+}
+
+const saved_with_reserved = saved.trim_suffix("}]}") + `,"reserved_items":1}]}`
+
+test "a cursor counts reserved items, and one that was saved before it did still goes on" {
+  first = pinned_feed().blend(lists_of([6, 3]), limit: 2)
+  expect json.encode(first.next) == saved_with_reserved
+
+  loaded = json.decode<Cursor>(if each(true, false) { saved_with_reserved } else { saved })
+  second = pinned_feed().blend(first.leftovers, from: loaded)
+  expect first.items + second.items == pinned_feed().blend(lists_of([6, 3])).items
+}
+
 test "a cursor's keys are saved with their positions" {
   cursor = feed().blend_by_key(letters(["ab", "axy"]), key_of, limit: 2).next
   expect json.encode(cursor) == saved_with_keys
@@ -110,6 +128,7 @@ test "a cursor that no blend could have reached is refused" {
     (`"turns":"1"`, `"turns":"170141183460469231731687303715884105727"`),
     (`"turns":"1"`, `"turns":"3"`),
     (`"last_position":1`, `"last_position":2`),
+    (`"last_position":1`, `"last_position":1,"reserved_items":3`),
     (`"position":2`, `"position":36028797018963969`),
     (`"position":2`, `"position":72057594037927936`),
   )
