@@ -3,24 +3,35 @@
 
 import blend { Plan, Source }
 import ./drawing {
-  Cramped, Drawn, Few, Many, Overlap, Some, is_placed_at, is_reserving, led_by, sources_of, widened,
+  Cramped, Drawn, Few, Many, Overlap, Slots, Some, is_placed_at, is_reserving, led_by, sources_of,
+  widened,
 }
 import ./helpers { key_of, lists_of, pattern }
 
 // A call with new lists. A source whose size is none has more items than the page can use.
 data Page { limit: Many, sizes: [Some?; 6] }
 
-// One position of a blend, and which sources had no items left when it was filled.
-data Filled { source: Size, is_empty: List<Bool> }
+// One position of a blend, which sources had no items left when it was filled, and which were given
+// any since the position before.
+data Filled { source: Size, is_empty: List<Bool>, is_stocked: List<Bool> }
+
+fn note_stock(edit is_stocked: List<Bool>, sizes: [Size]) {
+  for i, size in sizes {
+    if size > 0 { is_stocked[i] = true }
+  }
+}
 
 fn run(sources: [Source], pages: [Page]) -> List<Filled> {
   plan = Plan.new(sources)
   var cursor = plan.start(), history = List<Filled>()
+  var is_stocked = List.filled(sources.size, false)
   for page in pages {
     var sizes = List.filled_by(sources.size, i => Size(page.sizes[i] else page.limit))
+    note_stock(edit is_stocked, sizes)
     batch = plan.blend(sizes.map(size => List.filled(size, 0)), page.limit, from: cursor)
     for source in batch.sources {
-      history.push(Filled { source, is_empty: sizes.map(size => size == 0) })
+      history.push(Filled { source, is_empty: sizes.map(size => size == 0), is_stocked })
+      is_stocked.fill(false)
       sizes[source] -= 1
     }
 
@@ -34,6 +45,7 @@ fn run(sources: [Source], pages: [Page]) -> List<Filled> {
 fn run_by_key(sources: [Source], pages: [Page], overlap: Overlap) -> List<Filled> {
   plan = Plan.new(sources)
   var cursor = plan.start(), history = List<Filled>()
+  var is_stocked = List.filled(sources.size, false)
   for round, page in pages {
     sizes = page.sizes[..sources.size]
     var lists = overlap.lists(sizes.map(size => Size(size else 10)), round)
@@ -41,12 +53,14 @@ fn run_by_key(sources: [Source], pages: [Page], overlap: Overlap) -> List<Filled
       if size is none { lists[i].grow_by(page.limit, "*") }
     }
 
+    if page.limit > 0 { note_stock(edit is_stocked, lists.map(list => list.size)) }
     for _ in 0..page.limit {
       batch = plan.blend_by_key(lists, key_of, limit: 1, from: cursor)
       (lists, cursor) = (batch.leftovers, batch.next)
       [source] = batch.sources else break
       is_empty = List.filled_by(lists.size, i => i != source and lists[i].is_empty())
-      history.push(Filled { source, is_empty })
+      history.push(Filled { source, is_empty, is_stocked })
+      is_stocked.fill(false)
     }
   }
 
@@ -90,9 +104,51 @@ fn check_spaced_pair(sources: [Source], history: [Filled], a: Size, b: Size) {
   }
 }
 
+// Returns the positions that follow the refill of a source that had left a reserved position to the
+// others, or of an empty stand-in that would have covered one.
+fn refills_after_a_miss(sources: [Source], history: [Filled]) -> Set<Int> {
+  var missing = Set<Int>(), refills = Set<Int>()
+  for position, it in history {
+    if missing.any(i => it.is_stocked[i]) { refills.add(position) }
+    missing.retain(i => not it.is_stocked[i])
+
+    owner = sources.find_where(source => source.reserved.has(position)) else continue
+    if it.source == owner or sources[owner].stand_in == it.source { continue }
+    missing.add(owner)
+
+    stand_in = sources[owner].stand_in else continue
+    gap = sources[stand_in].min_gap
+    is_too_close = history[..position].last_items(gap).any(earlier => earlier.source == stand_in)
+      or sources[stand_in].reserved.any(later => position < later <= position + gap)
+    if not is_too_close { missing.add(stand_in) }
+  }
+
+  refills
+}
+
+// From each of those refills, a spaced source keeps the bound for as long as `b` isn't skipped.
+fn check_after_refills(sources: [Source], history: [Filled], refills: Set<Int>, a: Size, b: Size) {
+  (weight_a, weight_b) = (sources[a].weight, sources[b].weight)
+  slack = 1 + sources.size / 2
+
+  var excess = 0, is_in_stretch = false
+  for position, it in history {
+    if refills.has(position) {
+      excess = if is_in_stretch { max(excess, 0) } else { 0 }
+      is_in_stretch = true
+    }
+
+    if it.source == a and not is_placed_at(sources, a, position) { excess += weight_b }
+    if it.source == b { excess -= weight_a }
+    if it.is_empty[b] and sources[b].when_empty == :skip { is_in_stretch = false }
+    if is_in_stretch { expect excess < slack * (weight_a + weight_b) }
+  }
+}
+
 fn check_ratios(sources: [Source], pages: [Page]) { check_history(sources, run(sources, pages)) }
 
 fn check_history(sources: [Source], history: [Filled]) {
+  refills = refills_after_a_miss(sources, history)
   for b, plain in sources {
     if plain.weight == 0 or plain.min_gap > 0 or is_reserving(sources, b) { continue }
     for a, other in sources {
@@ -101,6 +157,7 @@ fn check_history(sources: [Source], history: [Filled]) {
         check_pair(sources, history, a, b)
       } else {
         check_spaced_pair(sources, history, a, b)
+        check_after_refills(sources, history, refills, a, b)
       }
     }
   }
@@ -151,6 +208,46 @@ test "large plans keep their ratios through a drought, and as lists come and go"
   var sources = led_by(Source { ..posts, weight: weights.0 + 1 }, others)
   sources.push(Source { ..posts, weight: weights.1 + 1 })
   check_ratios(sources, drought(dry % sources.size, start, 3) + pages.first_items(4))
+}
+
+// The first source reserves a lot, and the second may be its stand-in. Both are empty for two
+// pages, and then one or both are refilled. The last two are a spaced source and a plain one.
+test "spaced sources keep their ratios once a source that missed reserved positions is refilled" (
+  weights: (Few, Many, Few),
+  spacing: (Few, Few),
+  has_stand_in: Bool,
+  drawn: (Cramped, Cramped?),
+  still_empty: Few,
+  pages: List<Page>,
+  overlap: Overlap?,
+) {
+  plain = Drawn {
+    weight: weights.0 + 1,
+    when_empty: :skip,
+    min_gap: none,
+    slots: none,
+    size: 0,
+    refill: 0,
+  }
+
+  spaced = Drawn { ..plain, weight: max(weights.1, 1), min_gap: spacing.0 + 1 }
+  slots = Slots { first: 1, between: spacing.1 + 1 }
+  var all: List<Drawn> = [
+    Drawn { ..plain, weight: weights.2, slots, stand_in: if has_stand_in { 1 } else { none } },
+    Drawn { ..widened(drawn.0), when_empty: :skip },
+  ]
+
+  if drawn.1 is some(other) { all.push(widened(other)) }
+  sources = sources_of(all + [spaced, plain], [])
+
+  dry = Page { ..plenty, sizes: [0, 0, none, none, none, none] }
+  var refilled = plenty
+  if still_empty < 2 { refilled.sizes[still_empty] = 0 }
+  feed = List.filled(2, dry) + [refilled] + pages.first_items(3)
+  check_history(
+    sources,
+    if overlap is some(it) { run_by_key(sources, feed, it) } else { run(sources, feed) },
+  )
 }
 
 // Whether the first source has missed a whole turn, in a history where it has had one drought.
