@@ -1,10 +1,10 @@
 # Notes
 
 ## Open questions
-- What if a stand-in has a gap, and the position is too close to its latest item or to one of its
-  own reserved positions? The ticket gives it the position, but rules 4 and 5 outrank that. So it
-  isn't asked: the position goes to the others, it drops no repeats, and it doesn't end the batch
-  even if it's an empty `:stop` source. Nor is it held back beforehand to make room.
+- Does rule 22 protect a source that had reserved positions under an earlier plan, and is still far
+  ahead of a source without a gap? To keep the bound against it, the spaced sources would have to
+  wait as it does, or its reserved items would have to stop counting. Rules 17 and 21 outrank that,
+  so it's treated as having a placement rule until it's no longer far ahead.
 
 ## Rules that must always hold
 1. Every source keeps its own order, and each of my items is in exactly one of the blend, the
@@ -23,7 +23,7 @@
    placement rules keep their ratio whatever the others do. README.md gives the bound.
 9. A plan goes on from its own cursors, saved or not, and never from those of other weights or gaps.
    I can add, change or remove a stand-in between batches. A cursor that was saved before there were
-   keys remembers none.
+   keys remembers none, and one from before rules 21 and 22 needn't gain from them.
 10. When I blend by key, no key is shown twice, across any batches and refills, or twice within the
     memory if I keep to one. Only repeats are dropped, and only at their source's turn.
 11. A dropped item uses no position or turn, and counts toward no share, gap or limit.
@@ -45,6 +45,14 @@
     the limit and however long the lists.
 21. A source with a gap isn't left out because another has reserved or covered more than its share,
     even if I change stand-ins, policies or reserved positions between batches.
+22. When a source is refilled after one of its reserved positions went to the others because it was
+    empty, the spaced sources stop catching up, whatever its weight. The same goes for an empty
+    stand-in that would have covered that position. Counting from that refill, and leaving out
+    reserved positions, each spaced source keeps README.md's bound against every source that has a
+    weight and no placement rules, and isn't skipped.
+23. A stand-in's gap wins. If the position is too close to its latest item or to one of its own
+    reserved positions, it isn't asked: the position goes to the others, it drops no repeats, and it
+    doesn't end the batch even if it's an empty `:stop` source. Nor is it held back to make room.
 
 ## Other rules
 - Shares are divided among the permitted sources alone, so posts and suggestions stay at five to two
@@ -64,7 +72,11 @@
 - A spaced source that was held back catches up on its share as soon as its gap allows, however long
   that takes. But when a source that has forfeited a turn is refilled, each spaced one is brought up
   to as many cycles' worth of turns as that source has, rounded down.
-- A refill that holds only repeats is still a refill, so it ends a spaced source's catching up.
+- At a refill under rule 22, each spaced source is brought up to as many cycles' worth of turns as
+  the leading source had before its latest turn, rounded down. A source with placement rules doesn't
+  count its reserved items for that, and one that's far ahead of a source without a gap can't lead.
+- A refill that holds only repeats is still a refill, so it ends a spaced source's catching up. So
+  does making an empty source `:stop`, since by rule 7 its real refill can then change nothing.
 - An empty text is a key like any other.
 - Positions that were filled without keys count toward a memory.
 - A saved cursor doesn't load if it has a key at a position that it hasn't passed.

@@ -7,7 +7,8 @@ must not panic
 
 import json { Json }
 
-part parts/plan, parts/cursor, parts/schedule, parts/shares, parts/by_key, parts/memory
+part parts/plan, parts/cursor, parts/schedule, parts/shares, parts/resuming
+part parts/by_key, parts/memory
 part parts/rules, parts/laws, parts/ratio_laws
 part parts/key_rules, parts/key_laws, parts/key_placement_laws, parts/key_batch_laws
 part parts/stand_in_laws
@@ -116,12 +117,13 @@ fn Schedule.run<T: Owned>(
     invariant @follows_from(old self, sources) and @has_counts_of(waiting)
     invariant is_popped(old waiting, sources, items, waiting)
 
-    owner = @reserved_for()
+    reserver = @reserver()
+    owner = @owner(reserver)
     due = owner else @furthest_behind() else return (items, sources, :none_permitted)
 
     // The list itself says whether it has run out, so there's no guard here that needs claims.
     item = waiting.get(due)?.pop() else return (items, sources, :ran_out(due))
-    @take_turn(due, is_reserved: owner is not none)
+    @take_turn(due, reserver, is_reserved: owner is not none)
     items.push(item)
     sources.push(due)
   }

@@ -82,7 +82,8 @@ fn Schedule.run_by_key<T: Owned>(
     invariant limit is not some(most) or piles.items.size <= most
     invariant identical(@keyed_state(piles, memory).last(limit, key_of), last)
 
-    owner = @reserved_for()
+    reserver = @reserver()
+    owner = @owner(reserver)
     due = owner else @furthest_behind() else return :none_permitted
     prove @state().due() == due
     if not piles.has_item(due) { return :ran_out(due) }
@@ -94,7 +95,7 @@ fn Schedule.run_by_key<T: Owned>(
     spec before = @keyed_state(piles, memory)
     prove before.taker(limit) == due
     if key_of(piles.front(due)) is some(key) { memory.add(key, @position) }
-    @take_turn(due, is_reserved: owner is not none)
+    @take_turn(due, reserver, is_reserved: owner is not none)
     piles.show(due)
     prove identical(@keyed_state(piles, memory), before.next(due, key_of))
   }

@@ -33,6 +33,9 @@ data Progress {
 
   // How many of its items are in reserved positions, its own or another's, if any are.
   reserved_items: Size? = none,
+
+  // The latest reserved position that went to the others because it was empty, until it's refilled.
+  missed_position: Size? = none,
 }
 
 // Returns the cursor of a blend that has no items yet.

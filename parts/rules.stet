@@ -39,6 +39,7 @@ pub spec data Standing {
   last_position: Int?,
   awaits_refill: Bool,
   reserved_items: Int?,
+  missed_position: Int?,
   remaining: Int,
 }
 
@@ -55,6 +56,7 @@ pub spec fn Plan.state<T: Exact>(self, cursor: Cursor, lists: [List<T>]) -> Stat
       last_position: cursor.progress[i].last_position,
       awaits_refill: cursor.progress[i].awaits_refill,
       reserved_items: cursor.progress[i].reserved_items,
+      missed_position: cursor.progress[i].missed_position,
       remaining: lists[i].size,
     })
 
@@ -188,15 +190,14 @@ spec fn Standing.having_taken(self, position: Int, is_reserved: Bool) -> Standin
   }
 }
 
-// Its turns once it has at least as many cycles' worth as `pace`, rounded down.
-spec fn Standing.turns_to_match(self, pace: Standing) -> Int {
-  if pace.source.weight == 0 { return @turns }
-  max(@turns, pace.turns * @source.weight / pace.source.weight)
+// Its turns once it has at least turns / weight cycles' worth, rounded down.
+spec fn Standing.turns_to_match(self, turns: Int, weight: Int) -> Int {
+  if weight == 0 { @turns } else { max(@turns, turns * @source.weight / weight) }
 }
 
 spec fn Standing.level_with(self, pace: Standing) -> Standing {
   if not @is_skipped() { return self }
-  turns = @turns_to_match(pace)
+  turns = @turns_to_match(pace.turns, pace.source.weight)
   Standing { ..self, turns, awaits_refill: @awaits_refill or turns > @turns }
 }
 
@@ -214,17 +215,99 @@ spec fn State.leading_refilled(self) -> Int? {
   @standings.find_where(it => @is_leading_refilled(it))
 }
 
-spec fn Standing.resumed_with(self, leader: Standing?) -> Standing {
-  turns = if leader is some(pace) and @source.min_gap > 0 { @turns_to_match(pace) } else { @turns }
-  Standing { ..self, turns, awaits_refill: @awaits_refill and @is_skipped() }
+// It has missed a reserved position, and has just been refilled.
+spec fn Standing.is_back(self) -> Bool { @missed_position is not none and not @is_skipped() }
+
+spec fn Standing.has_placement_rule(self) -> Bool {
+  @source.min_gap > 0 or @source.reserved.size > 0 or @is_stand_in
 }
 
-// The state at the start of a batch, in which no spaced source is behind a refilled one.
+// Where it was before its latest turn, without its reserved items if it has a placement rule.
+spec fn Standing.pace(self) -> Standing {
+  left_out = if @has_placement_rule() { @reserved_items else 0 } else { 0 }
+  Standing { ..self, turns: max(@turns - left_out - 1, 0) }
+}
+
+spec fn Standing.is_gapless(self) -> Bool { @source.weight > 0 and @source.min_gap == 0 }
+
+spec fn State.may_set_pace(self, standing: Standing) -> Bool {
+  standing.source.weight > 0 and not any other in @standings {
+    other.is_gapless() and standing.is_far_ahead_of(other, @leeway())
+  }
+}
+
+spec fn State.is_pacesetter(self, standing: Standing) -> Bool {
+  @may_set_pace(standing) and every other in @standings {
+    not @may_set_pace(other)
+      or other.pace().turns * standing.source.weight <= standing.pace().turns * other.source.weight
+  }
+}
+
+spec fn State.pacesetter(self) -> Int? { @standings.find_where(it => @is_pacesetter(it)) }
+
+spec fn State.with_spaced_up_to(self, turns: Int, weight: Int) -> State {
+  claim result.standings.size == @standings.size
+
+  standings = @standings.map(it => if it.source.min_gap > 0 {
+    Standing { ..it, turns: it.turns_to_match(turns, weight) }
+  } else {
+    it
+  })
+
+  State { position: @position, standings }
+}
+
+// No spaced source is behind a refilled one that had forfeited a turn.
+spec fn State.level_with_refilled(self) -> State {
+  index = @leading_refilled() else return self
+  leader = @standings[index]
+  @with_spaced_up_to(leader.turns, leader.source.weight)
+}
+
+// If a source is back after missing a reserved position, no spaced source is behind the pace.
+spec fn State.level_with_pace(self) -> State {
+  if not any it in @standings { it.is_back() } { return self }
+  index = @pacesetter() else return self
+  pace = @standings[index].pace()
+  @with_spaced_up_to(pace.turns, pace.source.weight)
+}
+
+spec fn Standing.without_drought(self) -> Standing {
+  if @is_skipped() {
+    self
+  } else {
+    Standing { ..self, awaits_refill: false, missed_position: none }
+  }
+}
+
+// The state at the start of a batch, in which a refill has ended the spaced sources' catching up.
 pub spec fn State.resumed(self) -> State {
   claim result.standings.size == @standings.size
 
-  leader: Standing? = if @leading_refilled() is some(index) { @standings[index] } else { none }
-  State { position: @position, standings: @standings.map(it => it.resumed_with(leader)) }
+  standings = @level_with_refilled().level_with_pace().standings.map(it => it.without_drought())
+  State { position: @position, standings }
+}
+
+spec fn State.reserver(self) -> Int? { @standings.find_where(it => it.source.reserves(@position)) }
+
+// It's skipped, and has reserved this position or would have covered it.
+spec fn State.is_missed_by(self, index: Int) -> Bool {
+  standing = @standings.get(index) else return false
+  reserver = @reserver() else return false
+  standing.is_skipped()
+    and (index == reserver
+      or (@standings[reserver].source.stand_in == index and standing.has_room_at(@position)))
+}
+
+// The standings once this position has gone to the others.
+spec fn State.with_misses(self) -> List<Standing> {
+  claim result.size == @standings.size
+
+  range_list(0, @standings.size).map(i => if @is_missed_by(i) {
+    Standing { ..@standings[i], missed_position: @position }
+  } else {
+    @standings[i]
+  })
 }
 
 // The state once this position has been filled, or the same state if it can't be.
@@ -235,7 +318,12 @@ spec fn State.next(self) -> State {
   chosen = @standings[due]
   if chosen.remaining <= 0 { return self }
 
-  others = if @owner() is none { @standings.map(it => it.level_with(chosen)) } else { @standings }
+  others = if @owner() is none {
+    @with_misses().map(it => it.level_with(chosen))
+  } else {
+    @standings
+  }
+
   State {
     position: @position + 1,
     standings: others.with_item_at(due, chosen.having_taken(@position, @owner() is not none)),

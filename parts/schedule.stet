@@ -36,34 +36,43 @@ fn Schedule.room(self, limit: Size?) -> Size {
   Size(min(@lanes.sum(lane => i128(lane.remaining)), min(limit else most_room, most_room)))
 }
 
-inline fn Schedule.take_turn(edit self, due: Size, is_reserved: Bool) {
+inline fn Schedule.take_turn(edit self, due: Size, reserver: Size?, is_reserved: Bool) {
   proved require @is_valid() and @position < 1 << 56
   proved require @state().due() == due and @lanes[due].remaining > 0
-  proved require is_reserved == (@state().owner() is not none)
+  proved require reserver == @state().reserver() and is_reserved == (@state().owner() is not none)
   claim @is_valid() and @has_sources_of(old self) and @position == old @position + 1
   claim @state() == (old self).state().next()
   claim every i, lane in old @lanes {
     @lanes[i].remaining == lane.remaining - if i == due { 1 } else { 0 }
   }
 
-  if not is_reserved { @forfeit_skipped_turns(due) }
+  if not is_reserved {
+    if reserver is some(index) { @miss_position(index) }
+    @forfeit_skipped_turns(due)
+  }
+
   @advance(due, is_reserved)
 }
 
 fn Lane.is_skipped(self) -> Bool { @remaining == 0 and @source.when_empty == :skip }
 
-// Returns the source that the next position is reserved for. If that source is skipped, it's the
-// stand-in that covers for it, if any.
-fn Schedule.reserved_for(self) -> Size? {
+// Returns the source that has reserved the next position.
+fn Schedule.reserver(self) -> Size? {
   proved require @is_valid()
+  claim result == @state().reserver()
+
+  @lanes.find_where(lane => lane.source.next_reserved(@position) == @position)
+}
+
+// Returns the source that the next position is kept for. If the one that reserved it is skipped,
+// that's the stand-in that covers for it, if any.
+fn Schedule.owner(self, reserver: Size?) -> Size? {
+  proved require @is_valid() and reserver == @state().reserver()
   claim result == @state().owner()
 
-  index = try @lanes.find_where(
-    lane => lane.source.next_reserved(@position) == @position
-      and (not lane.is_skipped() or @is_covered(lane))
-  )
-
-  if @lanes[index].is_skipped() { @lanes[index].source.stand_in } else { index }
+  lane = @lanes[try reserver]
+  if not lane.is_skipped() { return reserver }
+  if @is_covered(lane) { lane.source.stand_in } else { none }
 }
 
 // Whether the lane has a stand-in that may take the next position. An empty one that isn't skipped
@@ -83,6 +92,18 @@ fn Lane.has_room_at(self, position: Size) -> Bool {
 
   @source.is_spaced(@progress.last_position, position)
     and @source.is_spaced(position, @source.next_reserved(position))
+}
+
+// Notes that the next position goes to the others because the source that reserved it is empty. A
+// stand-in that has room for it must be empty too.
+fn Schedule.miss_position(edit self, reserver: Size) {
+  proved require @is_valid() and @state().reserver() == reserver and @state().owner() is none
+  claim @is_valid() and @position == old @position
+  claim @state().standings == (old self).state().with_misses()
+
+  @lanes[reserver].progress.missed_position = @position
+  edit stand_in = @lanes[@lanes[reserver].source.stand_in else return]
+  if stand_in.has_room_at(@position) { stand_in.progress.missed_position = @position }
 }
 
 // Keeps each skipped source level with the one that's about to take a turn. Otherwise it would fall
@@ -117,56 +138,6 @@ fn Progress.turns_at(self, weight: Size) -> i128 {
     and weight <= max_total_weight
 
   @turns * weight / @weight
-}
-
-// Brings the spaced sources level with those that have been refilled. While a source is skipped,
-// the others' shares grow, perhaps by more than their gaps allow. If they caught up on that now, it
-// would be at its cost, for far longer than it was away.
-fn Schedule.resume(edit self) {
-  proved require @is_valid()
-  claim @is_valid() and @position == old @position
-  claim @state() == (old self).state().resumed()
-
-  leader = @leading_refilled() else return
-  pace = @lanes[leader].progress
-  spec leading = @lanes[leader].standing()
-  for edit lane in @lanes {
-    spec before = lane.standing()
-    if lane.is_refilled() { lane.progress.awaits_refill = false }
-    if lane.source.min_gap > 0 {
-      proof pace_is_possible(pace, lane.source.weight, @position)
-      lane.progress.turns = max(lane.progress.turns, pace.turns_at(lane.source.weight))
-    }
-
-    // A caller's release may prove this method again, and without this step it can give up.
-    prove lane.standing() == before.resumed_with(leading)
-  }
-}
-
-fn Lane.is_refilled(self) -> Bool { @progress.awaits_refill and not @is_skipped() }
-
-fn Lane.is_ahead_of(self, other: Lane) -> Bool {
-  proved require @is_bounded() and other.is_bounded()
-
-  @progress.turns * other.source.weight > other.progress.turns * @source.weight
-}
-
-// Of the refilled sources, returns the first that has the most cycles' worth of turns.
-fn Schedule.leading_refilled(self) -> Size? {
-  proved require @is_valid()
-  claim result == @state().leading_refilled()
-  claim result is not none or @state().has_none_refilled()
-
-  var leader: Size? = none
-  for index, lane in @lanes {
-    invariant @state().leads_refilled_among_first(index, leader)
-
-    if not lane.is_refilled() { continue }
-    proof a_new_leader_leads_them_all(@state(), index, leader)
-    if leader is not some(best) or lane.is_ahead_of(@lanes[best]) { leader = index }
-  }
-
-  leader
 }
 
 // Gives the next position to a source that has an item.

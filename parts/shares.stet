@@ -80,9 +80,13 @@ fn Lane.competes(self, position: Size, limits: Limits) -> Bool {
   is_reserving =
     @is_stand_in or not @source.reserved.is_empty() or @progress.reserved_items is not none
   limit = if is_reserving { limits.reserving } else { limits.others }
-  @is_ready(position)
-    and (limit is not some(most)
-      or (@progress.turns - 1) * most.weight < most.turns * @source.weight)
+  @is_ready(position) and not @is_past(limit)
+}
+
+fn Lane.is_past(self, limit: Cycles?) -> Bool {
+  proved require @is_bounded() and fits(limit)
+
+  limit is some(most) and (@progress.turns - 1) * most.weight >= most.turns * @source.weight
 }
 
 // Whether this source's own rules let it compete for a position that isn't reserved. An empty one
@@ -118,12 +122,17 @@ fn Schedule.lead_limit(self, for_reserving: Bool) -> Cycles? {
     invariant fits(limit) and @state().limits_lead_among_first(index, limit, for_reserving)
 
     if (lane.source.min_gap > 0 and not for_reserving) or not lane.is_ready(@position) { continue }
-
-    own = Cycles { turns: lane.progress.turns + @leeway(), weight: lane.source.weight }
-    if limit is not some(lowest) or own.turns * lowest.weight < lowest.turns * own.weight {
-      limit = own
-    }
+    limit = lane.lower(limit, @leeway())
   }
 
   limit
+}
+
+// Returns the limit, or where this source would be with its leeway if that's lower.
+fn Lane.lower(self, limit: Cycles?, leeway: Size) -> Cycles {
+  proved require @is_bounded() and fits(limit)
+
+  own = Cycles { turns: @progress.turns + leeway, weight: @source.weight }
+  lowest = limit else return own
+  if own.turns * lowest.weight < lowest.turns * own.weight { own } else { lowest }
 }

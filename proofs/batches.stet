@@ -88,7 +88,7 @@ proof fn dealing_joins(
 }
 
 spec fn State.has_none_refilled(self) -> Bool {
-  every it in @standings { not it.is_refilled() }
+  every it in @standings { not it.is_refilled() and not it.is_back() }
 }
 
 // No source is refilled during a batch, so going on with its leftovers starts where it ended.

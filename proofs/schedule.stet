@@ -4,15 +4,21 @@ part of blend
 
 // This bounds the arithmetic on turns, and makes the schedule's cursor one that the plan accepts.
 spec fn Schedule.is_valid(self) -> Bool {
-  @lanes.sum(lane => lane.source.weight) <= max_total_weight and every lane in @lanes {
-    lane.source.is_valid()
-      and lane.source.has_stand_in_among(@lanes.size)
-      and lane.source.accepts(lane.progress, @position)
-  }
+  @lanes.sum(lane => lane.source.weight) <= max_total_weight
+    and have_no_clash(@lanes.map(lane => lane.source))
+    and every lane in @lanes {
+      lane.source.is_valid()
+        and lane.source.has_stand_in_among(@lanes.size)
+        and lane.source.accepts(lane.progress, @position)
+    }
 }
 
 spec fn Lane.is_bounded(self) -> Bool {
   @source.weight <= max_total_weight and 0 <= @progress.turns <= max_total_weight << 56
+}
+
+spec fn Progress.is_bounded(self) -> Bool {
+  @weight <= max_total_weight and 0 <= @turns <= max_total_weight << 56
 }
 
 proof fn pace_is_possible(pace: Progress, weight: Size, position: Size) {
@@ -28,6 +34,7 @@ spec fn Lane.standing(self) -> Standing {
     last_position: @progress.last_position,
     awaits_refill: @progress.awaits_refill,
     reserved_items: @progress.reserved_items,
+    missed_position: @progress.missed_position,
     remaining: @remaining,
   }
 }
@@ -105,6 +112,53 @@ proof fn a_new_leader_leads_them_all(state: State, index: Size, so_far: Size?) {
     } by {
       fractions_are_ordered(
         state.standings[i].turns,
+        state.standings[i].source.weight,
+        best.turns,
+        best.source.weight,
+        next.turns,
+        next.source.weight,
+      )
+    }
+  }
+}
+
+// Whether being past `limit` is the same as being far ahead of a source that has no gap, among the
+// first `count`.
+spec fn State.limits_pace_among_first(self, count: Int, limit: Cycles?) -> Bool {
+  count <= @standings.size and every it in @standings {
+    it.is_past(limit) == any i in 0..count {
+      @standings[i].is_gapless() and it.is_far_ahead_of(@standings[i], @leeway())
+    }
+  }
+}
+
+// Whether `so_far` is the first of the sources whose pace is furthest on, among the first `count`.
+spec fn State.leads_pace_among_first(self, count: Int, so_far: Size?) -> Bool {
+  if count > @standings.size { return false }
+  index = so_far else return every i in 0..count { not @may_set_pace(@standings[i]) }
+  index < count and @may_set_pace(@standings[index]) and every i in 0..count {
+    lead = @standings[i].pace().lead_over(@standings[index].pace())
+    not @may_set_pace(@standings[i]) or lead < 0 or (lead == 0 and i >= index)
+  }
+}
+
+proof fn a_new_pacesetter_leads_them_all(state: State, index: Size, so_far: Size?) {
+  spec next = state.standings[index].pace()
+
+  require index < state.standings.size and state.leads_pace_among_first(index, so_far)
+  require state.may_set_pace(state.standings[index])
+
+  claim if so_far is some(leader) and next.lead_over(state.standings[leader].pace()) > 0 {
+    state.leads_pace_among_first(index + 1, index)
+  }
+
+  if so_far is some(leader) and next.lead_over(state.standings[leader].pace()) > 0 {
+    best = state.standings[leader].pace()
+    prove every i in 0..index {
+      if state.may_set_pace(state.standings[i]) { state.standings[i].pace().lead_over(next) < 0 }
+    } by {
+      fractions_are_ordered(
+        state.standings[i].pace().turns,
         state.standings[i].source.weight,
         best.turns,
         best.source.weight,

@@ -45,3 +45,67 @@ test "posts get their share once an empty stand-in is refilled" {
 test "without a refill, videos go on catching up" {
   expect last_counts(drought([posts, videos, paid], [3000, 3000, 0], [])) == [600, 600, 0]
 }
+
+test "posts that have a reserved position get their share too, whether or not it stays in the plan" {
+  pinned = [Source { ..posts, reserved: [0] }, videos, paid]
+  var rounds = drought(pinned, [3000, 3000, 0], [0, 0, 1000])
+  if each(true, false) { rounds[1].sources[0] = posts }
+  expect_about(last_counts(rounds), [100, 500, 600])
+}
+
+test "a refill ends catching up even if the posts are empty just then" {
+  sources: List<Source> = [posts, videos, paid]
+  rounds = [
+    Round { sources, added: [500, 3000, 0], limit: 1000 },
+    Round { sources, added: [0, 0, 1000], limit: 0 },
+    Round { sources, added: [3000, 0, 0], limit: 1200 },
+  ]
+
+  expect_about(last_counts(rounds), [100, 500, 600])
+}
+
+test "making the empty source :stop counts as its refill" {
+  var rounds = drought([posts, videos, paid], [3000, 3000, 0], [])
+  rounds[1].sources[2].when_empty = :stop
+  rounds.push(Round { ..rounds[1], added: [0, 0, 1000] })
+  expect_about(last_counts(rounds), [100, 500, 600])
+}
+
+// These begin at position 1,001, when the videos are already far behind.
+const late = Source { ..paid, reserved: paid.reserved[500..] }
+
+test "videos go on catching up when reservations merely begin late" {
+  expect last_counts(drought([posts, videos, late], [3000, 3000, 0], [0, 0, 1000])) == [0, 600, 600]
+}
+
+test "a position that a stand-in covered wasn't missed" {
+  sources = [posts, videos, Source { ..late, stand_in: 3 }, unweighted]
+  rounds = drought(sources, [3000, 3000, 0, 1000], [0, 0, 1000, 0], 1100)
+  expect last_counts(rounds) == [0, 600, 600, 0]
+}
+
+test "an empty stand-in doesn't miss a position that its gap rules out" {
+  once = Source { ..unweighted, reserved: [999], stand_in: 3 }
+  house = Source { ..unweighted, min_gap: 2, reserved: [1001] }
+  rest = Source { ..paid, reserved: paid.reserved[501..] }
+  rounds = drought([posts, videos, once, house, rest], [3000, 3000, 0, 0, 1000], [0, 0, 0, 1, 0])
+  expect last_counts(rounds) == [0, 600, 0, 1, 599]
+}
+
+// The house items cover 500 positions, run out for 200 more, and are refilled.
+test "a stand-in that's over its share still waits after a refill, and doesn't set the pace" {
+  house = Source { ..unweighted, weight: 1 }
+  sources = [posts, videos, Source { ..paid, stand_in: 3 }, house]
+  var rounds = drought(sources, [3000, 3000, 0, 500], [0, 0, 1000, 1000], 1400)
+  if each(true, false) { rounds[1].sources[2] = paid }
+  expect_about(last_counts(rounds), [100, 500, 600, 0])
+}
+
+test "it still waits where all the others have gaps" {
+  news = Source { ..videos, weight: 10 }
+  promotions = Source { ..videos, weight: 1, min_gap: 5 }
+  covered = Source { ..unweighted, reserved: List.filled_by(211, i => 4 * i + 2), stand_in: 3 }
+  sources = [news, news, promotions, posts, covered]
+  rounds = drought(sources, [3000, 3000, 3000, 210, 0], [0, 0, 0, 1000, 0], 844)
+  expect_about(last_counts(rounds), [571, 571, 57, 0, 0])
+}

@@ -11,7 +11,9 @@ type Model {
   sources: List<Source>,
   lists: List<List<Text>>,
   forfeited: List<Int>,
-  away: Set<Int> = Set(),  // The sources that have forfeited a turn since they last had items.
+  away: Set<Int> = Set(),     // The sources that have forfeited a turn since they last had items.
+  missing: Set<Int> = Set(),  // Those that have missed a reserved position since then.
+  placed: List<Size> = [],    // The source of each item that's in a reserved position.
   items: List<Text> = [],
   history: List<Size> = [],
   keys: List<Text?> = [],            // The key that's remembered for each position.
@@ -28,11 +30,12 @@ fn Model.is_skipped(self, source: Int) -> Bool {
 
 fn Model.is_ready(self, source: Int) -> Bool { @sources[source].weight > 0 and @may_go(source) }
 
-fn Model.may_go(self, source: Int) -> Bool {
+fn Model.may_go(self, source: Int) -> Bool { not @is_skipped(source) and @has_room(source) }
+
+fn Model.has_room(self, source: Int) -> Bool {
   rules = @sources[source]
   here = @history.size
-  not @is_skipped(source)
-    and not @history.last_items(rules.min_gap).has(source)
+  not @history.last_items(rules.min_gap).has(source)
     and not rules.reserved.any(position => here < position <= here + rules.min_gap)
 }
 
@@ -42,13 +45,12 @@ fn Model.is_permitted(self, source: Int) -> Bool { @is_ready(source) and not @is
 fn Model.is_far_ahead(self, source: Int) -> Bool {
   if not is_reserving(@sources, source) { return false }
 
-  cycles = F64(@turns(source) - 1) / F64(@sources[source].weight)
-  for other, rules in @sources {
-    if not @is_ready(other) { continue }
-    if cycles >= F64(@turns(other) + @sources.size / 2) / F64(rules.weight) { return true }
-  }
+  any other in 0..@sources.size { @is_ready(other) and @is_far_ahead_of(source, other) }
+}
 
-  false
+fn Model.is_far_ahead_of(self, source: Int, other: Int) -> Bool {
+  F64(@turns(source) - 1) / F64(@sources[source].weight)
+    >= F64(@turns(other) + @sources.size / 2) / F64(@sources[other].weight)
 }
 
 // How many items a source is behind. Floats are rounded to 9 places, so that a tie is a tie.
@@ -59,9 +61,9 @@ fn Model.behind(self, source: Int, permitted: [Int]) -> F64 {
 }
 
 // Returns whether it forfeited any turns.
-fn Model.forfeit_up_to(edit self, source: Int, pace: Int) -> Bool {
-  before = @turns(source)
-  while (@turns(source) + 1) * @sources[pace].weight <= @turns(pace) * @sources[source].weight {
+fn Model.forfeit_up_to(edit self, source: Int, pace: Int, left_out: Int = 0) -> Bool {
+  (before, turns) = (@turns(source), @turns(pace) - left_out)
+  while (@turns(source) + 1) * @sources[pace].weight <= turns * @sources[source].weight {
     @forfeited[source] += 1
   }
 
@@ -95,12 +97,29 @@ fn Model.step(edit self, keying: Keying) -> Ending? {
 
   for other in all.filter(it => owners.is_empty() and @is_skipped(it)) {
     if @forfeit_up_to(other, source) { @away.add(other) }
+    if reservers.has(other) or (stand_ins.has(other) and @has_room(other)) { @missing.add(other) }
   }
+
+  if not owners.is_empty() { @placed.push(source) }
 
   @keys.push(if keying is :by_key(_) { key_of(@lists[source][0]) } else { none })
   @items.push(@lists[source].remove(0))
   @history.push(source)
   none
+}
+
+// Brings every spaced source up to every source that isn't far ahead of one without a gap.
+fn Model.stop_catching_up(edit self) {
+  weighted = List.filled_by(@sources.size, source => source).filter(it => @sources[it].weight > 0)
+  for pace in weighted {
+    if weighted.any(it => @sources[it].min_gap == 0 and @is_far_ahead_of(pace, it)) { continue }
+
+    has_rules = @sources[pace].min_gap > 0 or is_reserving(@sources, pace)
+    left_out = 1 + if has_rules { @placed.count(it => it == pace) } else { 0 }
+    for spaced in weighted.filter(it => @sources[it].min_gap > 0) {
+      _ = @forfeit_up_to(spaced, pace, left_out)
+    }
+  }
 }
 
 fn Model.fill(edit self, limit: Size, keying: Keying = :without_keys) -> Ending {
@@ -110,6 +129,9 @@ fn Model.fill(edit self, limit: Size, keying: Keying = :without_keys) -> Ending 
     _ = @away.swap_remove(back)
     for spaced in all.filter(it => @sources[it].min_gap > 0) { _ = @forfeit_up_to(spaced, back) }
   }
+
+  if @missing.any(it => not @is_skipped(it)) { @stop_catching_up() }
+  @missing = Set.of(all.filter(it => @missing.has(it) and @is_skipped(it)))
 
   var ending = Ending.full
   for _ in 0..limit {

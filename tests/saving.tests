@@ -86,6 +86,14 @@ test "a cursor counts reserved items, and one that was saved before it did still
   expect first.items + second.items == pinned_feed().blend(lists_of([6, 3])).items
 }
 
+test "a cursor names a missed position until its source is refilled" {
+  missed = pinned_feed().blend(lists_of([6, 0]), limit: 2).next
+  expect json.encode(missed).ends_with(`"awaits_refill":false,"missed_position":1}]}`)
+
+  refilled = pinned_feed().blend(lists_of([6, 1]), limit: 0, from: missed).next
+  expect json.encode(refilled) == json.encode(missed).replace(`,"missed_position":1`, "")
+}
+
 test "a cursor's keys are saved with their positions" {
   cursor = feed().blend_by_key(letters(["ab", "axy"]), key_of, limit: 2).next
   expect json.encode(cursor) == saved_with_keys
