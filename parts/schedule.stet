@@ -31,9 +31,23 @@ fn Schedule.cursor(self, take shown: List<ShownKey>) -> Cursor {
 // A batch may end long before its lists do, so one that's larger than this grows as it goes.
 const most_room = 1 << 20
 
-// How many items to make room for at the start of a batch.
+// How many items to make room for at the start of a batch. Too many or too few only cost a copy.
 fn Schedule.room(self, limit: Size?) -> Size {
-  Size(min(@lanes.sum(lane => i128(lane.remaining)), min(limit else most_room, most_room)))
+  proved require @is_valid()
+
+  all_weight = @lanes.sum(lane => lane.source.weight)
+  var room = min(@lanes.sum(lane => i128(lane.remaining)), min(limit else most_room, most_room))
+  for lane in @lanes {
+    if lane.source.when_empty == :skip or lane.source.weight == 0 or lane.source.min_gap > 0 {
+      continue
+    }
+
+    // The batch ends when this source runs out. Half as much again allows for reserved positions.
+    expected = (i128(lane.remaining) + 1) * all_weight / lane.source.weight
+    room = min(room, expected + expected / 2)
+  }
+
+  Size(room)
 }
 
 inline fn Schedule.take_turn(edit self, due: Size, reserver: Size?, is_reserved: Bool) {
