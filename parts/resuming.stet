@@ -63,7 +63,7 @@ fn Progress.is_ahead_of(self, other: Progress) -> Bool {
 fn Schedule.leading_refilled(self) -> Size? {
   proved require @is_valid()
   claim result == @state().leading_refilled()
-  claim result is not none or @state().has_none_refilled()
+  claim result is not none or every it in @state().standings { not it.is_refilled() }
 
   var leader: Size? = none
   for index, lane in @lanes {

@@ -283,6 +283,11 @@ spec fn Standing.without_drought(self) -> Standing {
 // The state at the start of a batch, in which a refill has ended the spaced sources' catching up.
 pub spec fn State.resumed(self) -> State {
   claim result.standings.size == @standings.size
+  claim every i, it in @standings {
+    turns = result.standings[i].turns
+    result.standings[i] == Standing { ..it.without_drought(), turns }
+      and (turns == it.turns or (turns > it.turns and it.source.min_gap > 0))
+  }
 
   standings = @level_with_refilled().level_with_pace().standings.map(it => it.without_drought())
   State { position: @position, standings }

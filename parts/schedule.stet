@@ -35,7 +35,7 @@ const most_room = 1 << 20
 fn Schedule.room(self, limit: Size?) -> Size {
   proved require @is_valid()
 
-  all_weight = @lanes.sum(lane => lane.source.weight)
+  all_weight = @lanes.sum(lane => i128(lane.source.weight))
   var room = min(@lanes.sum(lane => i128(lane.remaining)), min(limit else most_room, most_room))
   for lane in @lanes {
     if lane.source.when_empty == :skip or lane.source.weight == 0 or lane.source.min_gap > 0 {

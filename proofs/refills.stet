@@ -27,17 +27,41 @@ proof fn could_always_wait(first: State, more: [List<Int>], count: Int) {
 }
 
 proof fn same_resumption<T: Exact>(state: State, more: [List<T>]) {
-  spec full = state.topped_up(more)
-
   require state.can_wait_for(more)
 
-  claim full.resumed() == state.resumed().topped_up(more)
+  claim state.topped_up(more).resumed() == state.resumed().topped_up(more)
+
+  same_refilled_level(state, state.topped_up(more))
+  same_pace_level(state.level_with_refilled(), state.topped_up(more).level_with_refilled())
+}
+
+proof fn same_refilled_level(state: State, full: State) {
+  require state.is_like(full)
+
+  claim state.level_with_refilled().is_like(full.level_with_refilled())
 
   prove every i, it in state.standings {
     full.is_leading_refilled(full.standings[i]) == state.is_leading_refilled(it)
   }
 
   prove full.leading_refilled() == state.leading_refilled()
+}
+
+proof fn same_pace_level(state: State, full: State) {
+  require state.is_like(full)
+
+  claim state.level_with_pace().is_like(full.level_with_pace())
+
+  prove every i, it in state.standings { full.standings[i].is_back() == it.is_back() }
+  prove every i, it in state.standings {
+    full.may_set_pace(full.standings[i]) == state.may_set_pace(it)
+  }
+
+  prove every i, it in state.standings {
+    full.is_pacesetter(full.standings[i]) == state.is_pacesetter(it)
+  }
+
+  prove full.pacesetter() == state.pacesetter()
 }
 
 // The two differ only in how many items their sources have, and skip the same ones.
@@ -75,6 +99,10 @@ proof fn same_next_state<T: Exact>(state: State, more: [List<T>]) {
   claim state.topped_up(more).next() == state.next().topped_up(more)
 
   same_source_is_due(state, state.topped_up(more))
+  prove state.topped_up(more).reserver() == state.reserver()
+  prove every i in 0..state.standings.size {
+    state.topped_up(more).is_missed_by(i) == state.is_missed_by(i)
+  }
 }
 
 proof fn same_picks(first: State, more: [List<Int>], sources: [Size], count: Int) {
