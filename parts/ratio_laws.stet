@@ -77,6 +77,9 @@ pub proof fn a_stretch_can_begin_after_any_batch(
     first = plan.state(from, lists).resumed()
     in_reach_after(first, pair.a, pair.b, batch.sources, batch.sources.size)
     in_reach_after(first, pair.b, pair.a, batch.sources, batch.sources.size)
+
+    // `stet add` proves this again, and without this step it can give up.
+    cursor_is_level(plan, pair, batch.next, batch.leftovers)
   }
 }
 

@@ -14,10 +14,15 @@ fn Schedule.resume(edit self) {
   claim @state() == (old self).state().resumed()
 
   if @leading_refilled() is some(leader) { @bring_spaced_up_to(@lanes[leader].progress) }
+  prove @state() == (old self).state().level_with_refilled()
+
+  spec before = @state()
+  prove @lanes.any(lane => lane.is_back()) == any it in before.standings { it.is_back() }
   if @lanes.any(lane => lane.is_back()) and @pacesetter() is some(index) {
     @bring_spaced_up_to(@lanes[index].pace())
   }
 
+  prove @state() == before.level_with_pace()
   @forget_droughts()
 }
 
@@ -83,6 +88,7 @@ fn Schedule.leading_refilled(self) -> Size? {
 // left out, so that they still count toward its share once the spaced sources have been brought up.
 fn Lane.pace(self) -> Progress {
   proved require @progress.is_bounded()
+  claim result.turns == @standing().pace().turns and result.weight == @progress.weight
 
   is_plain = @source.min_gap == 0 and @source.reserved.is_empty() and not @is_stand_in
   left_out = if is_plain { 0 } else { @progress.reserved_items else 0 }

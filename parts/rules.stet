@@ -282,6 +282,9 @@ spec fn Standing.without_drought(self) -> Standing {
 
 // The state at the start of a batch, in which a refill has ended the spaced sources' catching up.
 pub spec fn State.resumed(self) -> State {
+  opaque
+
+  claim if @has_none_refilled() { result == self }
   claim result.standings.size == @standings.size
   claim every i, it in @standings {
     turns = result.standings[i].turns

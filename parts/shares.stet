@@ -130,7 +130,11 @@ fn Schedule.lead_limit(self, for_reserving: Bool) -> Cycles? {
 
 // Returns the limit, or where this source would be with its leeway if that's lower.
 fn Lane.lower(self, limit: Cycles?, leeway: Size) -> Cycles {
-  proved require @is_bounded() and fits(limit)
+  proved require @is_bounded() and fits(limit) and @source.weight > 0
+  claim fits(result)
+  claim every it: Standing {
+    it.is_past(result) == (it.is_past(limit) or it.is_far_ahead_of(@standing(), leeway))
+  }
 
   own = Cycles { turns: @progress.turns + leeway, weight: @source.weight }
   lowest = limit else return own

@@ -66,7 +66,7 @@ proof fn in_reach_at_last(now: KeyedState<Keyed>, limit: Size?, a: Int, b: Int) 
   }
 }
 
-proof fn cursor_is_level(plan: Plan, pair: Pair, cursor: Cursor, lists: List<List<Keyed>>) {
+proof fn cursor_is_level<T: Exact>(plan: Plan, pair: Pair, cursor: Cursor, lists: [List<T>]) {
   spec state = plan.state(cursor, lists)
 
   require state.standings.size == plan.sources.size
