@@ -72,6 +72,25 @@ pub fn led_by(first: Source, others: [Source]) -> List<Source> {
   List.filled(1, first) + others.map(it => Source { ..it, stand_in: it.stand_in.map(i => i + 1) })
 }
 
+// What happens to one source's rules between two batches.
+pub type Change = stand_in(Few) | no_stand_in | other_policy | unreserved
+
+// Returns the sources before and after these changes, of which the nth is to the nth source.
+pub fn changing(sources: List<Source>, changes: [Change?]) -> List<List<Source>> {
+  var changed = sources
+  for i, change in changes.first_items(sources.size) {
+    edit source = changed[i]
+    match change else continue {
+      :stand_in(other) => if other != i and other < sources.size { source.stand_in = other }
+      :no_stand_in => source.stand_in = none
+      :other_policy => source.when_empty = if source.when_empty == :skip { :stop } else { :skip }
+      :unreserved => source.reserved = []
+    }
+  }
+
+  [sources, changed]
+}
+
 // Whether the source reserved this position, or is the stand-in of the one that did.
 pub fn is_placed_at(sources: [Source], source: Size, position: Size) -> Bool {
   sources[source].reserved.has(position)

@@ -3,7 +3,8 @@
 import blend { Cursor, Ending, Plan, Source }
 import json
 import ./drawing {
-  Cramped, Drawn, Few, Many, Overlap, Slots, Some, is_reserving, sources_of, widened,
+  Change, Cramped, Drawn, Few, Many, Overlap, Slots, Some, changing, is_reserving, sources_of,
+  widened,
 }
 import ./helpers { key_of, lists_of, saved_keys }
 
@@ -41,9 +42,10 @@ fn Model.has_room(self, source: Int) -> Bool {
 
 fn Model.is_permitted(self, source: Int) -> Bool { @is_ready(source) and not @is_far_ahead(source) }
 
-// Only a source that gets reserved positions is asked, so this also shows that no other sits out.
+// Only a source that gets reserved positions, or has had any, is asked. So this also shows that no
+// other sits out.
 fn Model.is_far_ahead(self, source: Int) -> Bool {
-  if not is_reserving(@sources, source) { return false }
+  if not is_reserving(@sources, source) and not @placed.has(source) { return false }
 
   any other in 0..@sources.size { @is_ready(other) and @is_far_ahead_of(source, other) }
 }
@@ -146,13 +148,19 @@ fn Model.fill(edit self, limit: Size, keying: Keying = :without_keys) -> Ending 
   ending
 }
 
-fn check_against_model(drawn: [Drawn], owners: [Some], limits: [Many]) {
+// Any changes are made before the third page.
+fn check_against_model(drawn: [Drawn], owners: [Some], limits: [Many], changes: [Change?] = []) {
   sources = sources_of(drawn, owners)
-  plan = Plan.new(sources)
+  var plan = Plan.new(sources)
   var lists = lists_of(drawn.map(it => it.size)), cursor = plan.start()
   var model = Model { sources, lists, forfeited: List.filled(drawn.size, 0) }
 
   for page, limit in limits {
+    if page == 2 {
+      model.sources = changing(sources, changes)[1]
+      plan = Plan.new(model.sources)
+    }
+
     batch = plan.blend(lists, limit, from: cursor)
     expect batch.ending == model.fill(limit)
     expect batch.items == model.items[cursor.position..]
@@ -232,6 +240,17 @@ test "plans with a busy stand-in agree with the model" (
   drawn = with_cover(between, paid, others)
   check_against_model(drawn, owners, limits.first_items(8).map(it => Many(it)))
   check_against_blending_once(drawn, owners, limits.map(it => Many(it)))
+}
+
+test "plans that change on the way agree with the model" (
+  between: Few,
+  paid: Cramped,
+  others: List<Cramped>,
+  owners: List<Some>,
+  limits: [Many; 6],
+  changes: List<Change?>,
+) {
+  check_against_model(with_cover(between, paid, others), owners, limits, changes)
 }
 
 data Page { limit: Some, keying: Keying, is_refilled: Bool }

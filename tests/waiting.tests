@@ -4,7 +4,8 @@
 
 import blend { Plan, Source }
 import ./drawing {
-  Cramped, Drawn, Few, Many, Slots, Some, is_placed_at, is_reserving, sources_of, widened,
+  Change, Cramped, Drawn, Few, Many, Slots, Some, changing, is_placed_at, is_reserving, sources_of,
+  widened,
 }
 
 const blend_size = 300
@@ -51,25 +52,6 @@ fn check_waiting(plans: [List<Source>], empty: Size? = none) {
 
     cursor = batch.next
   }
-}
-
-// What happens to one source's rules between two batches.
-type Change = stand_in(Few) | no_stand_in | other_policy | unreserved
-
-// Returns the sources before and after these changes, of which the nth is to the nth source.
-fn changing(sources: List<Source>, changes: [Change?]) -> List<List<Source>> {
-  var changed = sources
-  for i, change in changes.first_items(sources.size) {
-    edit source = changed[i]
-    match change else continue {
-      :stand_in(other) => if other != i and other < sources.size { source.stand_in = other }
-      :no_stand_in => source.stand_in = none
-      :other_policy => source.when_empty = if source.when_empty == :skip { :stop } else { :skip }
-      :unreserved => source.reserved = []
-    }
-  }
-
-  [sources, changed]
 }
 
 test "nobody is left waiting in a small plan" (
