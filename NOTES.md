@@ -4,7 +4,8 @@
 - Does rule 22 protect a source that had reserved positions under an earlier plan, and is still far
   ahead of a source without a gap? To keep the bound against it, the spaced sources would have to
   wait as it does, or its reserved items would have to stop counting. Rules 17 and 21 outrank that,
-  so it's treated as having a placement rule until it's no longer far ahead.
+  so it's treated as having a placement rule until it's no longer far ahead. If it's only ahead of
+  spaced sources, rule 22 does protect it, and so that refill writes off its lead.
 
 ## Rules that must always hold
 1. Every source keeps its own order, and each of my items is in exactly one of the blend, the
@@ -23,7 +24,7 @@
    placement rules keep their ratio whatever the others do. README.md gives the bound.
 9. A plan goes on from its own cursors, saved or not, and never from those of other weights or gaps.
    I can add, change or remove a stand-in between batches. A cursor that was saved before there were
-   keys remembers none, and one from before rules 21 and 22 needn't gain from them.
+   keys remembers none, and one from before rules 21 and 22 goes on, but needn't gain from them.
 10. When I blend by key, no key is shown twice, across any batches and refills, or twice within the
     memory if I keep to one. Only repeats are dropped, and only at their source's turn.
 11. A dropped item uses no position or turn, and counts toward no share, gap or limit.

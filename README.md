@@ -54,6 +54,11 @@ are optional.
 | `next` | The cursor from which the next batch continues. It holds no items, only any keys that it remembers, and `json.encode` can save it. |
 | `ending` | `:full` at the limit, `:ran_out(source)` at the turn of an empty `:stop` source, or `:none_permitted` if every source is skipped, too close to its other items or of weight 0. |
 
+**If every source that's left has a gap, the feed can end for good with items left.** The blend
+doesn't look ahead, so it can come to a position that every gap rules out, and each later batch is
+then empty too. Weights of 1 with gaps of 1, 3 and 3 end after A B C A, though A B A C could go on
+for ever. To avoid that, keep items in a source that has a weight and no gap.
+
 It fails if the number of lists is wrong, or the cursor doesn't suit the plan: it's from other
 weights or gaps, or a newly reserved position is too close to its source's latest item. A cursor
 isn't signed, so a client that's given one could edit it to shift its own feed, even to the point of
@@ -61,7 +66,8 @@ leaving out a source such as promotions. If that matters, keep it on the server 
 
 A batch takes time in proportion to its size times the number of sources, plus the size of the
 lists. Two million items from four sources take about 0.2 s. For small pages, pass in a few pages'
-worth of each list and not millions of items.
+worth of each list and not millions of items. The `items` and `sources` that you keep take memory in
+proportion to their batch, whatever the limit and however long the lists.
 
 ## Stand-ins
 When a `:skip` source has run out, its reserved positions go to whichever source is furthest behind.
@@ -94,7 +100,8 @@ fn main() {
   `:skip` gives the position to the others. Its own stand-in isn't asked.
 - **A stand-in's gap still holds.** If the position is too close to its latest item, or to a
   position that it has reserved, it isn't asked, and the position goes to the others. That's so even
-  if it's an empty `:stop` source. To have it cover every position, give it no gap.
+  if it's an empty `:stop` source. It isn't held back to make room either, so to have it cover every
+  position, give it no gap.
 - **By key.** A source that's emptied by dropping has run out, and its stand-in then drops the
   repeats at its own front as usual.
 - **Cursors.** You can add, change or remove a stand-in between batches.
@@ -157,17 +164,34 @@ rules. In every stretch of the blend in which `b` isn't skipped, across any batc
 than 12 posts come without a suggestion, however long the posts were skipped before their refill.
 
 A source with a gap can go over its ratio, to catch up on what that gap cost it. It stops catching
-up when a skipped source that missed a whole turn is refilled.
+up when you refill any of these:
+- a skipped source that missed a whole turn;
+- a source of any weight, after one of its reserved positions went to the others because it was
+  empty;
+- an empty stand-in that would have covered that position.
+
+Counting from a refill of the last two kinds, and leaving out its reserved positions, each spaced
+source keeps the bound as `a`, against every `b` that has a weight and no placement rules and isn't
+skipped.
+
+**Reserved positions that merely begin late can hide other sources,** since no refill stops the
+catching up. Take posts of weight 1, and videos of weight 5 and gap 1. If paid items reserve every
+odd position from 1,001 on, the videos take all the rest for about 4,000 positions.
 
 ## Reserved items count toward their source's share
 If they come to more than that share, the source waits for the rest to catch up, and only gets a
 position that none of them can take. The rest keep their ratio meanwhile, as far as their gaps
 allow. The same goes for a stand-in, and the positions that it covers.
 
+The cursor remembers those items, so this still holds if you change stand-ins, policies or reserved
+positions between batches. While such a source is waiting for one without a gap, it counts as having
+a placement rule. A cursor that an earlier release saved loads and goes on, but it doesn't know
+which of its items were reserved, or which positions were missed.
+
 ## What's proved
 These hold for every plan and for lists of any length. They're checked with Int items, and the
 first with Text too. The claims are on `Plan.new` and `Plan.blend`, and in parts/laws.stet,
-parts/ratio_laws.stet and parts/stand_in_laws.stet.
+parts/ratio_laws.stet, parts/stand_in_laws.stet and parts/catching_up_laws.stet.
 - Every source keeps its order, and each entry of each list is either in the batch once, marked
   with its source, or in the leftovers.
 - A position that isn't reserved goes to the permitted source that's furthest behind its share.
@@ -193,6 +217,11 @@ parts/ratio_laws.stet and parts/stand_in_laws.stet.
   [the bound above](#how-closely-a-ratio-is-kept). So one that's refilled doesn't crowd out the
   other, and they keep their ratio while a third is skipped, held back or in many reserved
   positions.
+- When a reserved position goes to the others, the cursor notes that for its source, and for a
+  stand-in that had room, for as long as they stay skipped. From the refill of either, each spaced
+  source keeps that bound against each source that has a weight and no placement rules, for as long
+  as that one isn't skipped. Positions that the spaced source reserved, or that were reserved by one
+  that names it as its stand-in, aren't counted.
 - A plan is refused exactly for the reasons under [Sources](#sources), which include too much
   weight.
 - A plan accepts its own cursors for the first 2^55 positions, even if its stand-ins have changed.
@@ -232,11 +261,13 @@ changed. No proof covers running out of memory.
 - A refilled `:skip` source without placement rules gets its share back. If it missed a whole turn,
   then from its refill on, every other source keeps the bound against it, not counting reserved
   positions.
+- By key, spaced sources keep the bound from a refill that follows a missed position. With keys or
+  without, only examples show that the spaced sources still get their own share after it.
 - Only reserved positions, its own or those that it covers, put a source so far ahead that it has to
   wait for the others.
-- A source with a gap isn't left out because another has reserved or covered more than its share.
-  That's only tested for one plan. It can fail once that other source stops being a stand-in, or its
-  reserved positions are removed from the plan, as REVIEWS.md shows.
+- A source with a gap isn't left out because another has reserved or covered more than its share,
+  even if stand-ins, policies or reserved positions change between batches.
+- The items and sources that you keep take memory in proportion to their batch.
 - Gaps hold across batches whose stand-ins differ, and a stand-in that can never be asked changes
   nothing.
 - By key, each full cycle holds exactly the weighted counts, under the same conditions as without.
@@ -249,7 +280,7 @@ changed. No proof covers running out of memory.
   hand.
 
 The tests also compare generated plans, batches and refills with a slow model, for up to six sources
-with weights and gaps up to 100, with and without keys and stand-ins.
+with weights and gaps up to 100, with and without keys and stand-ins, and as plans change.
 
 ## Releasing your program
 That a program which calls the package can be released is only tested. slow/install.sh adds the

@@ -21,6 +21,13 @@ test "the blend ends rather than put two promotions together" {
   expect batch.leftovers == [[], ["b1", "b2"]]
 }
 
+test "a feed whose sources all have gaps can end for good with items left" {
+  plan = Plan.new([1, 3, 3].map(min_gap => Source { ..posts, min_gap }))
+  first = plan.blend(lists_of([9, 9, 9]))
+  expect pattern(first) == "abca" and first.ending == :none_permitted
+  expect plan.blend(first.leftovers, from: first.next).items == []
+}
+
 test "a gap that the share leaves room for costs the source nothing" {
   plan = Plan.new([Source { ..posts, weight: 3 }, Source { ..promotions, min_gap: 3 }])
   expect pattern(plan.blend(lists_of([300, 100]))) == "aaba".repeat(100)
