@@ -26,7 +26,25 @@ fn covers_for_missing_notices() -> Bool {
     == List.filled_by(count, i => Size(if i % 10 != 2 { 0 } else if i < count / 2 { 1 } else { 2 }))
 }
 
+// The notices miss every other position of one batch, and are refilled for the next.
+fn keeps_the_ratio_after_a_drought() -> Bool {
+  plan = Plan.new([
+    Source { weight: 1, when_empty: :stop },
+    Source { weight: 5, when_empty: :stop, min_gap: 1 },
+    Source { ..notices, reserved: List.filled_by(count, i => 2 * i + 1) },
+  ])
+
+  dry = plan.blend([count, count, 0].map(size => List.filled(size, 0)), limit: count)
+  batch = plan.blend(List.filled(3, List.filled(count, 0)), limit: count, from: dry.next)
+  (batch.sources.count(it => it == 0) - count / 12).abs() <= 2
+}
+
 fn main() -> u8 {
+  if not keeps_the_ratio_after_a_drought() {
+    Log.line("the posts didn't get their share after the refill")
+    return 1
+  }
+
   if not covers_for_missing_notices() {
     Log.line("the stand-in got the wrong positions")
     return 1
