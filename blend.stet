@@ -115,6 +115,8 @@ fn Schedule.run<T: Owned>(
   while sources.size != limit {
     decreases @lanes.sum(lane => lane.remaining)
     invariant @follows_from(old self, sources) and @has_counts_of(waiting)
+
+    // The items so far are just what has been taken off the lists.
     invariant is_popped(old waiting, sources, items, waiting)
 
     reserver = @reserver()

@@ -167,15 +167,12 @@ pub proof fn plain_sources_are_never_far_ahead(
     first = plan.state(from, lists).resumed()
     prove first.has_sources_of(plan)
     prove first.is_possible()
-    prove first.standings[source].turns == from.turns(source)
     prove every other, it in plan.sources {
       if other != source and it.weight > 0 and it.min_gap == 0 {
         plan.is_in_reach(batch.next, source, other)
       }
     } by {
-      prove plan.is_in_reach(from, source, other)
       prove first.standings[other].turns == from.turns(other)
-      prove first.keeps_in_reach(source, other)
       in_reach_after(first, source, other, batch.sources, batch.sources.size)
       cursor_is_in_reach(plan, batch.next, batch.leftovers, source, other)
     }

@@ -90,6 +90,8 @@ pub proof fn refills_match_blending_once_by_key(
     restart = plan.keyed_state(first.next, refilled, memory)
     nothing_to_resume_at_last(start, first_limit)
     refilling_changes_nothing(start, first_limit, more, whole, refilled, whole_limit)
+
+    // Both the single batch and the second start from a state that's been topped up.
     refill_tops_up(plan, cursor, lists, more, whole)
     refill_tops_up(plan, first.next, first.leftovers, more, refilled)
     same_resumption(plan.state(cursor, lists), more)

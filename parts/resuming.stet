@@ -121,9 +121,7 @@ fn Schedule.pace_limit(self) -> Cycles? {
   claim fits(result) and @state().limits_pace_among_first(@lanes.size, result)
 
   var limit: Cycles? = none
-  for index, lane in @lanes {
-    invariant fits(limit) and @state().limits_pace_among_first(index, limit)
-
+  for lane in @lanes {
     if lane.source.weight > 0 and lane.source.min_gap == 0 { limit = lane.lower(limit, @leeway()) }
   }
 

@@ -118,9 +118,7 @@ fn Schedule.lead_limit(self, for_reserving: Bool) -> Cycles? {
   claim fits(result) and @state().limits_lead_among_first(@lanes.size, result, for_reserving)
 
   var limit: Cycles? = none
-  for index, lane in @lanes {
-    invariant fits(limit) and @state().limits_lead_among_first(index, limit, for_reserving)
-
+  for lane in @lanes {
     if (lane.source.min_gap > 0 and not for_reserving) or not lane.is_ready(@position) { continue }
     limit = lane.lower(limit, @leeway())
   }

@@ -61,15 +61,6 @@ proof fn leveling_closes_the_lead(spaced: Standing, plain: Standing, pace: Stand
     and (plain.turns - 1) * pace.source.weight <= pace.turns * plain.source.weight
 
   claim (plain.turns - 1) * spaced.source.weight <= (turns + 1) * plain.source.weight
-
-  fractions_are_ordered(
-    plain.turns - 1,
-    plain.source.weight,
-    pace.turns,
-    pace.source.weight,
-    turns + 1,
-    spaced.source.weight,
-  )
 }
 
 proof fn resuming_closes_the_lead(state: State, a: Size, b: Size, refilled: Size) {
@@ -155,7 +146,6 @@ proof fn held_after(
     held_after(plan, pair, start, so_far, first, sources, count - 1)
     stretch = so_far + sources[..count - 1]
     still_held(plan, pair, start, stretch, first.after(count - 1), sources[count - 1])
-    prove stretch + [sources[count - 1]] == so_far + sources[..count]
   }
 }
 

@@ -52,7 +52,6 @@ proof fn same_pace_level(state: State, full: State) {
 
   claim state.level_with_pace().is_like(full.level_with_pace())
 
-  prove every i, it in state.standings { full.standings[i].is_back() == it.is_back() }
   prove every i, it in state.standings {
     full.may_set_pace(full.standings[i]) == state.may_set_pace(it)
   }
