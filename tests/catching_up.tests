@@ -1,8 +1,8 @@
 // While a source is empty, its reserved positions go to the others, and a spaced source can't keep
 // up. It mustn't make up for that at their cost once those positions are taken again.
 
-import blend { Source }
-import ./helpers { Round, last_counts, last_sources }
+import blend { Plan, Source }
+import ./helpers { Round, last_counts, last_sources, lists_of, pattern_of }
 
 const posts = Source { weight: 1, when_empty: :skip }
 const videos = Source { weight: 5, when_empty: :skip, min_gap: 1 }
@@ -108,4 +108,38 @@ test "it still waits where all the others have gaps" {
   sources = [news, news, promotions, posts, covered]
   rounds = drought(sources, [3000, 3000, 3000, 210, 0], [0, 0, 0, 1000, 0], 844)
   expect_about(last_counts(rounds), [571, 571, 57, 0, 0])
+}
+
+test "a former stand-in that's only ahead of spaced sources has its lead written off" {
+  news = Source { ..videos, weight: 10 }
+  promotions = Source { ..videos, weight: 1, min_gap: 5 }
+  covered = Source { ..unweighted, reserved: List.filled_by(211, i => 4 * i + 2), stand_in: 3 }
+  sources = [news, news, promotions, posts, covered]
+  var rounds = drought(sources, [3000, 3000, 3000, 210, 0], [0, 0, 0, 1000, 0], 844)
+  rounds[1].limit = 1100
+  expect last_counts(rounds) == [524, 523, 53, 0, 0]
+
+  rounds[1].sources[4].stand_in = none
+  expect last_counts(rounds) == [501, 500, 50, 49, 0]
+}
+
+test "a refill that holds only a repeat ends catching up, even if it's never dropped" {
+  plan = Plan.new([
+    posts,
+    Source { ..videos, weight: 3 },
+    Source { ..unweighted, reserved: [11] },
+    Source { ..unweighted, reserved: List.filled_by(14, i => 2 * i + 13) },
+  ])
+
+  first = plan.blend_by_key(lists_of([30, 30, 0, 30]), item => item, limit: 12)
+  expect pattern_of(first.sources) == "ba".repeat(6)
+
+  var lists = copy first.leftovers
+  unrefilled = plan.blend_by_key(lists, item => item, limit: 16, from: first.next)
+  expect pattern_of(unrefilled.sources) == "bd".repeat(8)
+
+  lists[2].push("a0")
+  refilled = plan.blend_by_key(lists, item => item, limit: 16, from: first.next)
+  expect pattern_of(refilled.sources) == "bdbdbdbdadbdbdbd"
+  expect refilled.dropped.all(list => list.is_empty())
 }

@@ -7,7 +7,9 @@ pub fn lists_of(sizes: [Size]) -> List<List<Text>> {
 }
 
 // Spells a batch's sources, with "a" for the first.
-pub fn pattern(batch: Batch<Text>) -> Text { batch.sources.map(letter).join("") }
+pub fn pattern(batch: Batch<Text>) -> Text { pattern_of(batch.sources) }
+
+pub fn pattern_of(sources: [Size]) -> Text { sources.map(letter).join("") }
 
 fn letter(source: Size) -> Text { "{Char(u8(97 + source))}" }
 
@@ -27,7 +29,7 @@ pub fn key_of(item: Text) -> Text? {
 
 // Spells where each item went, with "A" for the first source.
 pub fn spelled(batch: KeyedBatch<Text>) -> Text {
-  sources = batch.sources.map(letter).join("").upper_ascii()
+  sources = pattern_of(batch.sources).upper_ascii()
   (dropped, left) = (piles(batch.dropped), piles(batch.leftovers))
   "{batch.items.join("")} from {sources}, dropped {dropped}, left {left}"
 }

@@ -1,6 +1,6 @@
 // Blends by key with a memory of a few positions.
 
-import blend { Cursor, KeyedBatch }
+import blend { Cursor, KeyedBatch, Plan, Source }
 import json
 import ./helpers { key_of, letters, saved_keys, spelled, weighted }
 
@@ -61,4 +61,17 @@ test "if an edited cursor has a key twice, the later position counts" {
   text = json.encode(show("abc", none).next)
   edited = text.replace(`"a","position":0`, `"a","position":2`).replace(`"b"`, `"a"`)
   expect spelled(show("a", 1, json.decode<Cursor>(edited))) == " from , dropped a, left "
+}
+
+test "a reserved position can show a key that's forgotten by then" {
+  plan = Plan.new([
+    Source { weight: 1, when_empty: :skip },
+    Source { weight: 0, when_empty: :skip, reserved: [3] },
+  ])
+
+  lists = letters(["pqrs", "pn"])
+  expect spelled(plan.blend_by_key(lists, key_of, memory: 2))
+    == "pqrps from AAABA, dropped |, left |n"
+  expect spelled(plan.blend_by_key(lists, key_of, memory: 3))
+    == "pqrns from AAABA, dropped |p, left |"
 }

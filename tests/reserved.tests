@@ -73,3 +73,12 @@ test "a source that's far ahead waits for the others, even once it has no reserv
   expect rest.starts_with("abaaaba".repeat(28))
   expect (rest.count("a"), rest.count("b"), rest.count("c")) == (200, 80, 10)
 }
+
+test "a plan can newly reserve a position that's past, which is then ignored" {
+  steady = Source { weight: 1, when_empty: :skip }
+  first = Plan.new([steady, Source { ..notices, reserved: [] }]).blend(lists_of([9, 9]), limit: 4)
+  expect pattern(first) == "aaaa"
+
+  changed = Plan.new([steady, Source { ..notices, reserved: [1, 5] }])
+  expect pattern(changed.blend(first.leftovers, limit: 4, from: first.next)) == "abaa"
+}

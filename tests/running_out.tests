@@ -49,3 +49,21 @@ test "a light source gets its share while another keeps running out" {
 
   expect (all.count("a") - 5 * all.count("c")).abs() <= 5
 }
+
+test "with :stop, an empty source doesn't end the batch until its gap would let it go" {
+  plan = Plan.new([
+    Source { weight: 1, when_empty: :skip },
+    Source { weight: 1, when_empty: :stop, min_gap: 2 },
+  ])
+
+  batch = plan.blend(lists_of([9, 1]))
+  expect pattern(batch) == "abaa" and batch.ending == :ran_out(1)
+}
+
+test "with :stop, an empty source that never has a turn doesn't end the batch" {
+  plan =
+    Plan.new([Source { weight: 1, when_empty: :skip }, Source { weight: 0, when_empty: :stop }])
+
+  batch = plan.blend(lists_of([3, 0]))
+  expect pattern(batch) == "aaa" and batch.ending == :none_permitted
+}
