@@ -7,7 +7,7 @@ must not panic
 
 import json { Json }
 
-part parts/plan, parts/cursor, parts/schedule, parts/shares, parts/resuming
+part parts/plan, parts/cursor, parts/schedule, parts/shares, parts/leads, parts/resuming
 part parts/by_key, parts/memory
 part parts/rules, parts/laws, parts/ratio_laws
 part parts/key_rules, parts/key_laws, parts/key_placement_laws, parts/key_batch_laws

@@ -13,7 +13,7 @@ fn Schedule.resume(edit self) {
   claim @is_valid() and @position == old @position
   claim @state() == (old self).state().resumed()
 
-  if @leading_refilled() is some(leader) { @bring_spaced_up_to(@lanes[leader].progress) }
+  if @leading_refilled() is some(leader) { @bring_spaced_up_to(@lanes[leader].cycles()) }
   prove @state() == (old self).state().level_with_refilled()
 
   spec before = @state()
@@ -44,7 +44,7 @@ fn Schedule.forget_droughts(edit self) {
   }
 }
 
-fn Schedule.bring_spaced_up_to(edit self, pace: Progress) {
+fn Schedule.bring_spaced_up_to(edit self, pace: Cycles) {
   proved require @is_valid() and 0 < pace.weight <= max_total_weight
   proved require 0 <= pace.turns <= pace.weight * @position
   claim @is_valid() and @position == old @position
@@ -56,12 +56,6 @@ fn Schedule.bring_spaced_up_to(edit self, pace: Progress) {
       lane.progress.turns = max(lane.progress.turns, pace.turns_at(lane.source.weight))
     }
   }
-}
-
-fn Progress.is_ahead_of(self, other: Progress) -> Bool {
-  proved require @is_bounded() and other.is_bounded()
-
-  @turns * other.weight > other.turns * @weight
 }
 
 // Of the refilled sources, returns the first that has the most cycles' worth of turns.
@@ -76,7 +70,7 @@ fn Schedule.leading_refilled(self) -> Size? {
 
     if not lane.is_refilled() { continue }
     proof a_new_leader_leads_them_all(@state(), index, leader)
-    if leader is not some(best) or lane.progress.is_ahead_of(@lanes[best].progress) {
+    if leader is not some(best) or lane.cycles().is_ahead_of(@lanes[best].cycles()) {
       leader = index
     }
   }
@@ -86,13 +80,13 @@ fn Schedule.leading_refilled(self) -> Size? {
 
 // Where this source was before its latest turn. If it has placement rules, its reserved items are
 // left out, so that they still count toward its share once the spaced sources have been brought up.
-fn Lane.pace(self) -> Progress {
-  proved require @progress.is_bounded()
-  claim result.turns == @standing().pace().turns and result.weight == @progress.weight
+fn Lane.pace(self) -> Cycles {
+  proved require @is_bounded()
+  claim result.turns == @standing().pace().turns and result.weight == @source.weight
 
   is_plain = @source.min_gap == 0 and @source.reserved.is_empty() and not @is_stand_in
   left_out = if is_plain { 0 } else { @progress.reserved_items else 0 }
-  Progress { ..@progress, turns: max(@progress.turns - left_out - 1, 0) }
+  Cycles { turns: max(@progress.turns - left_out - 1, 0), weight: @source.weight }
 }
 
 // Returns the first source whose pace is furthest on. One that's far ahead of a source without a

@@ -128,7 +128,7 @@ fn Schedule.forfeit_skipped_turns(edit self, due: Size) {
   claim @state().standings
     == (old self).state().standings.map(it => it.level_with((old @lanes)[due].standing()))
 
-  pace = @lanes[due].progress
+  pace = @lanes[due].cycles()
   for edit lane in @lanes {
     invariant every i, it in @lanes {
       it.source == (old @lanes)[i].source and it.source.accepts(it.progress, @position)
@@ -143,15 +143,6 @@ fn Schedule.forfeit_skipped_turns(edit self, due: Size) {
       }
     }
   }
-}
-
-// How many turns a source of this weight has after as many cycles, rounded down.
-fn Progress.turns_at(self, weight: Size) -> i128 {
-  proved require @weight > 0
-    and 0 <= @turns <= max_total_weight << 56
-    and weight <= max_total_weight
-
-  @turns * weight / @weight
 }
 
 // Gives the next position to a source that has an item.

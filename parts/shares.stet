@@ -98,9 +98,6 @@ fn Lane.is_ready(self, position: Size) -> Bool {
   @source.weight > 0 and not @is_skipped() and (@source.min_gap == 0 or @has_room_at(position))
 }
 
-// A number of cycles, as the fraction turns / weight.
-data Cycles { turns: i128, weight: Size }
-
 // How far ahead a source may be and still compete, if it reserves positions and if it doesn't.
 // A stand-in counts as reserving those that it covers. So does a source that has had any, since its
 // lead outlasts a change of plan.
@@ -136,5 +133,5 @@ fn Lane.lower(self, limit: Cycles?, leeway: Size) -> Cycles {
 
   own = Cycles { turns: @progress.turns + leeway, weight: @source.weight }
   lowest = limit else return own
-  if own.turns * lowest.weight < lowest.turns * own.weight { own } else { lowest }
+  if lowest.is_ahead_of(own) { own } else { lowest }
 }

@@ -17,11 +17,7 @@ spec fn Lane.is_bounded(self) -> Bool {
   @source.weight <= max_total_weight and 0 <= @progress.turns <= max_total_weight << 56
 }
 
-spec fn Progress.is_bounded(self) -> Bool {
-  @weight <= max_total_weight and 0 <= @turns <= max_total_weight << 56
-}
-
-proof fn pace_is_possible(pace: Progress, weight: Size, position: Size) {
+proof fn pace_is_possible(pace: Cycles, weight: Size, position: Size) {
   require pace.weight > 0 and 0 <= pace.turns <= pace.weight * position
   claim 0 <= pace.turns * weight / pace.weight <= max(weight, 1) * position
 }
