@@ -95,7 +95,8 @@ fn Schedule.pacesetter(self) -> Size? {
   proved require @is_valid()
   claim result == @state().pacesetter()
 
-  limit = @pace_limit()
+  // A skipped source counts too, since it could be back before it has forfeited anything.
+  limit = @lead_limit(:gapless)
   var leader: Size? = none
   for index, lane in @lanes {
     invariant @state().leads_pace_among_first(index, leader)
@@ -106,18 +107,4 @@ fn Schedule.pacesetter(self) -> Size? {
   }
 
   leader
-}
-
-// Returns where the slowest source without a gap would be if it were given its leeway. That may be
-// one that's skipped, which could be back before it has forfeited anything.
-fn Schedule.pace_limit(self) -> Cycles? {
-  proved require @is_valid()
-  claim fits(result) and @state().limits_pace_among_first(@lanes.size, result)
-
-  var limit: Cycles? = none
-  for lane in @lanes {
-    if lane.source.weight > 0 and lane.source.min_gap == 0 { limit = lane.lower(limit, @leeway()) }
-  }
-
-  limit
 }

@@ -16,11 +16,7 @@ fn Schedule.furthest_behind(self) -> Size? {
   (furthest, are_all_close) = @compare_shares(Limits {})
   if are_all_close { return furthest }
 
-  limits = Limits {
-    reserving: @lead_limit(for_reserving: true),
-    others: @lead_limit(for_reserving: false),
-  }
-
+  limits = Limits { reserving: @lead_limit(:ready), others: @lead_limit(:steady) }
   @compare_shares(limits).0
 }
 
@@ -83,12 +79,6 @@ fn Lane.competes(self, position: Size, limits: Limits) -> Bool {
   @is_ready(position) and not @is_past(limit)
 }
 
-fn Lane.is_past(self, limit: Cycles?) -> Bool {
-  proved require @is_bounded() and fits(limit)
-
-  limit is some(most) and (@progress.turns - 1) * most.weight >= most.turns * @source.weight
-}
-
 // Whether this source's own rules let it compete for a position that isn't reserved. An empty one
 // that isn't skipped still competes, so that the batch stops at its turn.
 fn Lane.is_ready(self, position: Size) -> Bool {
@@ -98,40 +88,9 @@ fn Lane.is_ready(self, position: Size) -> Bool {
   @source.weight > 0 and not @is_skipped() and (@source.min_gap == 0 or @has_room_at(position))
 }
 
-// How far ahead a source may be and still compete, if it reserves positions and if it doesn't.
-// A stand-in counts as reserving those that it covers. So does a source that has had any, since its
-// lead outlasts a change of plan.
+// How far ahead a source may be and still compete.
+//
+// A spaced source can fall behind through its gap alone, and then the shares decide who goes. So it
+// only holds back the sources that are `reserving`: those that reserve positions, stand-ins, and
+// those that have ever filled a reserved position, since their lead outlasts a change of plan.
 data Limits { reserving: Cycles? = none, others: Cycles? = none }
-
-// How many turns a source may trail by before the others wait for it. This is enough that weights
-// alone never make them wait.
-fn Schedule.leeway(self) -> Size { @lanes.size / 2 }
-
-// Returns where the slowest source that could go now would be if it were given its leeway. One that
-// has a gap can fall behind through that alone, and then the shares decide who goes. So it only
-// sets the limit for sources that reserve positions.
-fn Schedule.lead_limit(self, for_reserving: Bool) -> Cycles? {
-  proved require @is_valid() and @state().owner() is none
-  claim fits(result) and @state().limits_lead_among_first(@lanes.size, result, for_reserving)
-
-  var limit: Cycles? = none
-  for lane in @lanes {
-    if (lane.source.min_gap > 0 and not for_reserving) or not lane.is_ready(@position) { continue }
-    limit = lane.lower(limit, @leeway())
-  }
-
-  limit
-}
-
-// Returns the limit, or where this source would be with its leeway if that's lower.
-fn Lane.lower(self, limit: Cycles?, leeway: Size) -> Cycles {
-  proved require @is_bounded() and fits(limit) and @source.weight > 0
-  claim fits(result)
-  claim every it: Standing {
-    it.is_past(result) == (it.is_past(limit) or it.is_far_ahead_of(@standing(), leeway))
-  }
-
-  own = Cycles { turns: @progress.turns + leeway, weight: @source.weight }
-  lowest = limit else return own
-  if lowest.is_ahead_of(own) { own } else { lowest }
-}

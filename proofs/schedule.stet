@@ -118,16 +118,6 @@ proof fn a_new_leader_leads_them_all(state: State, index: Size, so_far: Size?) {
   }
 }
 
-// Whether being past `limit` is the same as being far ahead of a source that has no gap, among the
-// first `count`.
-spec fn State.limits_pace_among_first(self, count: Int, limit: Cycles?) -> Bool {
-  count <= @standings.size and every it in @standings {
-    it.is_past(limit) == any i in 0..count {
-      @standings[i].is_gapless() and it.is_far_ahead_of(@standings[i], @leeway())
-    }
-  }
-}
-
 // Whether `so_far` is the first of the sources whose pace is furthest on, among the first `count`.
 spec fn State.leads_pace_among_first(self, count: Int, so_far: Size?) -> Bool {
   if count > @standings.size { return false }

@@ -46,16 +46,20 @@ spec fn Schedule.are_lead_limits(self, limits: Limits) -> Bool {
   every it in @state().standings { it.competes(@position, limits) == @state().is_permitted(it) }
 }
 
-// Whether being past `limit` is the same as being far ahead of one of the first `count` sources.
-spec fn State.limits_lead_among_first(
-  self,
-  count: Int,
-  limit: Cycles?,
-  for_reserving: Bool,
-) -> Bool {
+spec fn Standing.is_among(self, rivals: Rivals, position: Int) -> Bool {
+  match rivals {
+    :ready => @is_ready(position)
+    :steady => @is_steady()
+    :gapless => @is_gapless()
+  }
+}
+
+// Whether being past `limit` is the same as being far ahead of one of the rivals, among the first
+// `count` sources.
+spec fn State.limits_lead_among_first(self, count: Int, limit: Cycles?, rivals: Rivals) -> Bool {
   count <= @standings.size and every it in @standings {
     it.is_past(limit) == any i in 0..count {
-      @is_waited_for(@standings[i], for_reserving) and it.is_far_ahead_of(@standings[i], @leeway())
+      @standings[i].is_among(rivals, @position) and it.is_far_ahead_of(@standings[i], @leeway())
     }
   }
 }
