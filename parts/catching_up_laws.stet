@@ -117,8 +117,9 @@ pub proof fn a_refill_ends_catching_up(
   if plan.blend(lists, limit, from) returns batch and plan.lasts(pair.b, batch) {
     first = plan.state(from, lists).resumed()
     if so_far.size == 0 and is_refill and plan.is_in_reach_of_all(pair.b, from) {
-      prove plan.state(from, lists).may_set_pace(plan.state(from, lists).standings[pair.b])
-      resuming_closes_the_lead(plan.state(from, lists), pair.a, pair.b, refilled)
+      state = plan.state(from, lists)
+      prove state.may_set_pace(state.standings[pair.b], :missed_position)
+      resuming_closes_the_lead(state, pair.a, pair.b, refilled)
     }
 
     prove first.holds(plan, pair, start, so_far)

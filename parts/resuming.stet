@@ -6,42 +6,83 @@
 
 part of blend
 
-// Brings the spaced sources level with a refilled source that had forfeited turns. One that missed
-// a reserved position may have no weight, or be far over its share, so then another sets the pace.
+// What a source can lose while it's skipped. Its cursor remembers each until it's refilled.
+type Loss = forfeited_turn | missed_position
+
 fn Schedule.resume(edit self) {
   proved require @is_valid()
   claim @is_valid() and @position == old @position
   claim @state() == (old self).state().resumed()
 
-  if @leading_refilled() is some(leader) { @bring_spaced_up_to(@lanes[leader].cycles()) }
-  prove @state() == (old self).state().level_with_refilled()
-
-  spec before = @state()
-  prove @lanes.any(lane => lane.is_back()) == any it in before.standings { it.is_back() }
-  if @lanes.any(lane => lane.is_back()) and @pacesetter() is some(index) {
-    @bring_spaced_up_to(@lanes[index].pace())
-  }
-
-  prove @state() == before.level_with_pace()
-  @forget_droughts()
+  @stop_catching_up(:forfeited_turn)
+  @stop_catching_up(:missed_position)
+  @forget_losses()
 }
 
-// It has forfeited a turn, and has just been refilled.
-fn Lane.is_refilled(self) -> Bool { @progress.awaits_refill and not @is_skipped() }
-
-// It has missed a reserved position, and has just been refilled.
-fn Lane.is_back(self) -> Bool { @progress.missed_position is not none and not @is_skipped() }
-
-fn Schedule.forget_droughts(edit self) {
+// If a source has been refilled after this loss, brings the spaced sources level with the
+// pacesetter.
+fn Schedule.stop_catching_up(edit self, loss: Loss) {
   proved require @is_valid()
   claim @is_valid() and @position == old @position
-  claim @state().standings == (old self).state().standings.map(it => it.without_drought())
+  claim @state() == (old self).state().leveled_after(loss)
 
-  for edit lane in @lanes {
-    if lane.is_skipped() { continue }
-    lane.progress.awaits_refill = false
-    lane.progress.missed_position = none
+  prove @lanes.any(lane => lane.is_refilled_after(loss)) == @state().has_refill_after(loss)
+  if not @lanes.any(lane => lane.is_refilled_after(loss)) { return }
+  if @pacesetter(loss) is some(index) { @bring_spaced_up_to(@lanes[index].pace(loss)) }
+}
+
+fn Lane.is_refilled_after(self, loss: Loss) -> Bool {
+  not @is_skipped() and match loss {
+    :forfeited_turn => @progress.awaits_refill
+    :missed_position => @progress.missed_position is not none
   }
+}
+
+// Of the sources that may set the pace, returns the first whose pace is furthest on.
+fn Schedule.pacesetter(self, loss: Loss) -> Size? {
+  proved require @is_valid()
+  claim result == @state().pacesetter(loss)
+
+  // A skipped source counts too, since it could be back before it has forfeited anything.
+  limit = @lead_limit(:gapless)
+  var leader: Size? = none
+  for index, lane in @lanes {
+    invariant @state().sets_pace_among_first(index, leader, loss)
+
+    if not lane.may_set_pace(loss, limit) { continue }
+    proof a_new_pacesetter_leads_them_all(@state(), index, leader, loss)
+    if leader is not some(best) or lane.pace(loss).is_ahead_of(@lanes[best].pace(loss)) {
+      leader = index
+    }
+  }
+
+  leader
+}
+
+// A source that forfeited turns was kept level with the others, so it sets the pace itself. One
+// that missed a position may have no weight, or be far over its share, so then any source may. But
+// not one that's past the limit, since a spaced source that was level with it would have to wait
+// too.
+fn Lane.may_set_pace(self, loss: Loss, limit: Cycles?) -> Bool {
+  proved require @is_bounded() and fits(limit)
+
+  match loss {
+    :forfeited_turn => @is_refilled_after(loss)
+    :missed_position => @source.weight > 0 and not @is_past(limit)
+  }
+}
+
+// Where this source would bring the spaced ones. After a missed position, that's where it was
+// before its latest turn. If it has placement rules, its reserved items are left out too, so that
+// they still count toward its share afterward.
+fn Lane.pace(self, loss: Loss) -> Cycles {
+  proved require @is_bounded()
+  claim result.turns == @standing().pace(loss).turns and result.weight == @source.weight
+
+  if loss == :forfeited_turn { return @cycles() }
+  is_plain = @source.min_gap == 0 and @source.reserved.is_empty() and not @is_stand_in
+  left_out = if is_plain { 0 } else { @progress.reserved_items else 0 }
+  Cycles { turns: max(@progress.turns - left_out - 1, 0), weight: @source.weight }
 }
 
 fn Schedule.bring_spaced_up_to(edit self, pace: Cycles) {
@@ -58,53 +99,14 @@ fn Schedule.bring_spaced_up_to(edit self, pace: Cycles) {
   }
 }
 
-// Of the refilled sources, returns the first that has the most cycles' worth of turns.
-fn Schedule.leading_refilled(self) -> Size? {
+fn Schedule.forget_losses(edit self) {
   proved require @is_valid()
-  claim result == @state().leading_refilled()
-  claim result is not none or every it in @state().standings { not it.is_refilled() }
+  claim @is_valid() and @position == old @position
+  claim @state().standings == (old self).state().standings.map(it => it.without_losses())
 
-  var leader: Size? = none
-  for index, lane in @lanes {
-    invariant @state().leads_refilled_among_first(index, leader)
-
-    if not lane.is_refilled() { continue }
-    proof a_new_leader_leads_them_all(@state(), index, leader)
-    if leader is not some(best) or lane.cycles().is_ahead_of(@lanes[best].cycles()) {
-      leader = index
-    }
+  for edit lane in @lanes {
+    if lane.is_skipped() { continue }
+    lane.progress.awaits_refill = false
+    lane.progress.missed_position = none
   }
-
-  leader
-}
-
-// Where this source was before its latest turn. If it has placement rules, its reserved items are
-// left out, so that they still count toward its share once the spaced sources have been brought up.
-fn Lane.pace(self) -> Cycles {
-  proved require @is_bounded()
-  claim result.turns == @standing().pace().turns and result.weight == @source.weight
-
-  is_plain = @source.min_gap == 0 and @source.reserved.is_empty() and not @is_stand_in
-  left_out = if is_plain { 0 } else { @progress.reserved_items else 0 }
-  Cycles { turns: max(@progress.turns - left_out - 1, 0), weight: @source.weight }
-}
-
-// Returns the first source whose pace is furthest on. One that's far ahead of a source without a
-// gap is passed over, since a spaced source that was level with it would have to wait as it does.
-fn Schedule.pacesetter(self) -> Size? {
-  proved require @is_valid()
-  claim result == @state().pacesetter()
-
-  // A skipped source counts too, since it could be back before it has forfeited anything.
-  limit = @lead_limit(:gapless)
-  var leader: Size? = none
-  for index, lane in @lanes {
-    invariant @state().leads_pace_among_first(index, leader)
-
-    if lane.source.weight == 0 or lane.is_past(limit) { continue }
-    proof a_new_pacesetter_leads_them_all(@state(), index, leader)
-    if leader is not some(best) or lane.pace().is_ahead_of(@lanes[best].pace()) { leader = index }
-  }
-
-  leader
 }

@@ -201,49 +201,54 @@ spec fn Standing.level_with(self, pace: Standing) -> Standing {
   Standing { ..self, turns, awaits_refill: @awaits_refill or turns > @turns }
 }
 
-// It has forfeited a turn, and has just been refilled.
-spec fn Standing.is_refilled(self) -> Bool { @awaits_refill and not @is_skipped() }
+// It has lost this while it was skipped, and has just been refilled.
+spec fn Standing.is_refilled_after(self, loss: Loss) -> Bool {
+  has_lost = if loss == :forfeited_turn { @awaits_refill } else { @missed_position is not none }
+  has_lost and not @is_skipped()
+}
 
-spec fn State.is_leading_refilled(self, standing: Standing) -> Bool {
-  standing.is_refilled() and every other in @standings {
-    not other.is_refilled()
-      or other.turns * standing.source.weight <= standing.turns * other.source.weight
+spec fn State.has_refill_after(self, loss: Loss) -> Bool {
+  any it in @standings { it.is_refilled_after(loss) }
+}
+
+spec fn State.has_nothing_to_resume(self) -> Bool {
+  every it in @standings {
+    not it.is_refilled_after(:forfeited_turn) and not it.is_refilled_after(:missed_position)
   }
 }
-
-spec fn State.leading_refilled(self) -> Int? {
-  @standings.find_where(it => @is_leading_refilled(it))
-}
-
-// It has missed a reserved position, and has just been refilled.
-spec fn Standing.is_back(self) -> Bool { @missed_position is not none and not @is_skipped() }
 
 spec fn Standing.has_placement_rule(self) -> Bool {
   @source.min_gap > 0 or @source.reserved.size > 0 or @is_stand_in
 }
 
-// Where it was before its latest turn, without its reserved items if it has a placement rule.
-spec fn Standing.pace(self) -> Standing {
+// After a forfeited turn, it's where the source is. After a missed position, it's where it was
+// before its latest turn, without its reserved items if it has a placement rule.
+spec fn Standing.pace(self, loss: Loss) -> Standing {
   left_out = if @has_placement_rule() { @reserved_items else 0 } else { 0 }
-  Standing { ..self, turns: max(@turns - left_out - 1, 0) }
+  turns = if loss == :forfeited_turn { @turns } else { max(@turns - left_out - 1, 0) }
+  Standing { ..self, turns }
 }
 
 spec fn Standing.is_gapless(self) -> Bool { @source.weight > 0 and @source.min_gap == 0 }
 
-spec fn State.may_set_pace(self, standing: Standing) -> Bool {
+spec fn State.may_set_pace(self, standing: Standing, loss: Loss) -> Bool {
+  if loss == :forfeited_turn { return standing.is_refilled_after(loss) }
   standing.source.weight > 0 and not any other in @standings {
     other.is_gapless() and standing.is_far_ahead_of(other, @leeway())
   }
 }
 
-spec fn State.is_pacesetter(self, standing: Standing) -> Bool {
-  @may_set_pace(standing) and every other in @standings {
-    not @may_set_pace(other)
-      or other.pace().turns * standing.source.weight <= standing.pace().turns * other.source.weight
+spec fn State.is_pacesetter(self, standing: Standing, loss: Loss) -> Bool {
+  @may_set_pace(standing, loss) and every other in @standings {
+    not @may_set_pace(other, loss)
+      or other.pace(loss).turns * standing.source.weight
+        <= standing.pace(loss).turns * other.source.weight
   }
 }
 
-spec fn State.pacesetter(self) -> Int? { @standings.find_where(it => @is_pacesetter(it)) }
+spec fn State.pacesetter(self, loss: Loss) -> Int? {
+  @standings.find_where(it => @is_pacesetter(it, loss))
+}
 
 spec fn State.with_spaced_up_to(self, turns: Int, weight: Int) -> State {
   claim result.standings.size == @standings.size
@@ -257,22 +262,15 @@ spec fn State.with_spaced_up_to(self, turns: Int, weight: Int) -> State {
   State { position: @position, standings }
 }
 
-// No spaced source is behind a refilled one that had forfeited a turn.
-spec fn State.level_with_refilled(self) -> State {
-  index = @leading_refilled() else return self
-  leader = @standings[index]
-  @with_spaced_up_to(leader.turns, leader.source.weight)
-}
-
-// If a source is back after missing a reserved position, no spaced source is behind the pace.
-spec fn State.level_with_pace(self) -> State {
-  if not any it in @standings { it.is_back() } { return self }
-  index = @pacesetter() else return self
-  pace = @standings[index].pace()
+// If a source has been refilled after this loss, no spaced source is behind the pace.
+spec fn State.leveled_after(self, loss: Loss) -> State {
+  if not @has_refill_after(loss) { return self }
+  index = @pacesetter(loss) else return self
+  pace = @standings[index].pace(loss)
   @with_spaced_up_to(pace.turns, pace.source.weight)
 }
 
-spec fn Standing.without_drought(self) -> Standing {
+spec fn Standing.without_losses(self) -> Standing {
   if @is_skipped() {
     self
   } else {
@@ -284,16 +282,16 @@ spec fn Standing.without_drought(self) -> Standing {
 pub spec fn State.resumed(self) -> State {
   opaque
 
-  claim if @has_none_refilled() { result == self }
+  claim if @has_nothing_to_resume() { result == self }
   claim result.standings.size == @standings.size
   claim every i, it in @standings {
     turns = result.standings[i].turns
-    result.standings[i] == Standing { ..it.without_drought(), turns }
+    result.standings[i] == Standing { ..it.without_losses(), turns }
       and (turns == it.turns or (turns > it.turns and it.source.min_gap > 0))
   }
 
-  standings = @level_with_refilled().level_with_pace().standings.map(it => it.without_drought())
-  State { position: @position, standings }
+  leveled = @leveled_after(:forfeited_turn).leveled_after(:missed_position)
+  State { position: @position, standings: leveled.standings.map(it => it.without_losses()) }
 }
 
 spec fn State.reserver(self) -> Int? { @standings.find_where(it => it.source.reserves(@position)) }

@@ -87,15 +87,11 @@ proof fn dealing_joins(
   prove every i in 0..size { once.items[i] == first.items[i] }
 }
 
-spec fn State.has_none_refilled(self) -> Bool {
-  every it in @standings { not it.is_refilled() and not it.is_back() }
-}
-
 // No source is refilled during a batch, so going on with its leftovers starts where it ended.
 proof fn nothing_to_resume(start: State, count: Int) {
   spec last = start.resumed().after(count)
 
-  claim last.has_none_refilled() and last.resumed() == last
+  claim last.has_nothing_to_resume() and last.resumed() == last
 
   if count > 0 { nothing_to_resume(start, count - 1) }
 }

@@ -30,25 +30,30 @@ proof fn still_missed(first: State, source: Size, since: Int, count: Int) {
 }
 
 // The first of the sources whose pace is furthest on, among the first `count`.
-spec fn State.fastest_among_first(self, count: Int) -> Size? {
+spec fn State.fastest_among_first(self, count: Int, loss: Loss) -> Size? {
   require 0 <= count <= @standings.size <= 1 << 56
   claim result is not some(index) or index < count
 
   if count == 0 { return none }
-  so_far = @fastest_among_first(count - 1)
+  so_far = @fastest_among_first(count - 1, loss)
   last = @standings[count - 1]
-  is_faster = so_far is not some(index) or last.pace().lead_over(@standings[index].pace()) > 0
-  if @may_set_pace(last) and is_faster { Size(count - 1) } else { so_far }
+  is_faster =
+    so_far is not some(index) or last.pace(loss).lead_over(@standings[index].pace(loss)) > 0
+  if @may_set_pace(last, loss) and is_faster { Size(count - 1) } else { so_far }
 }
 
 proof fn the_fastest_leads(state: State, count: Int) {
+  spec loss = Loss.missed_position
+
   require 0 <= count <= state.standings.size <= 1 << 56
-  claim state.leads_pace_among_first(count, state.fastest_among_first(count))
+
+  claim state.sets_pace_among_first(count, state.fastest_among_first(count, loss), loss)
 
   if count > 0 {
     the_fastest_leads(state, count - 1)
-    if state.may_set_pace(state.standings[count - 1]) {
-      a_new_pacesetter_leads_them_all(state, Size(count - 1), state.fastest_among_first(count - 1))
+    if state.may_set_pace(state.standings[count - 1], loss) {
+      so_far = state.fastest_among_first(count - 1, loss)
+      a_new_pacesetter_leads_them_all(state, Size(count - 1), so_far, loss)
     }
   }
 }
@@ -66,24 +71,25 @@ proof fn leveling_closes_the_lead(spaced: Standing, plain: Standing, pace: Stand
 proof fn resuming_closes_the_lead(state: State, a: Size, b: Size, refilled: Size) {
   spec spaced = state.standings[a]
   spec plain = state.standings[b]
+  spec loss = Loss.missed_position
 
   require a < state.standings.size and b < state.standings.size and refilled < state.standings.size
-  require state.standings[refilled].is_back()
+  require state.standings[refilled].is_refilled_after(loss)
     and spaced.source.min_gap > 0
     and spaced.source.weight > 0
   require state.standings.size <= 1 << 56
-  require state.may_set_pace(plain) and not plain.has_placement_rule()
+  require state.may_set_pace(plain, loss) and not plain.has_placement_rule()
 
   claim (plain.turns - 1) * spaced.source.weight
     <= (state.resumed().standings[a].turns + 1) * plain.source.weight
 
-  middle = state.level_with_refilled()
-  prove middle.standings[b] == plain and middle.may_set_pace(plain)
-  prove middle.standings[refilled].is_back()
+  middle = state.leveled_after(:forfeited_turn)
+  prove middle.standings[b] == plain and middle.may_set_pace(plain, loss)
+  prove middle.standings[refilled].is_refilled_after(loss)
   the_fastest_leads(middle, middle.standings.size)
-  prove middle.pacesetter() == middle.fastest_among_first(middle.standings.size)
-  if middle.pacesetter() is some(index) {
-    pace = middle.standings[index].pace()
+  prove middle.pacesetter(loss) == middle.fastest_among_first(middle.standings.size, loss)
+  if middle.pacesetter(loss) is some(index) {
+    pace = middle.standings[index].pace(loss)
     leveling_closes_the_lead(middle.standings[a], plain, pace)
     prove state.resumed().standings[a].turns
       == middle.standings[a].turns_to_match(pace.turns, pace.source.weight)

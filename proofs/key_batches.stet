@@ -6,7 +6,7 @@ part of blend
 proof fn nothing_to_resume_at_last(now: KeyedState<Keyed>, limit: Size?) {
   spec last = now.last(limit, its_key)
 
-  require now.is_counted() and now.state.has_none_refilled()
+  require now.is_counted() and now.state.has_nothing_to_resume()
   decreases now.dealt.items_left()
 
   claim last.state.resumed() == last.state

@@ -31,36 +31,26 @@ proof fn same_resumption<T: Exact>(state: State, more: [List<T>]) {
 
   claim state.topped_up(more).resumed() == state.resumed().topped_up(more)
 
-  same_refilled_level(state, state.topped_up(more))
-  same_pace_level(state.level_with_refilled(), state.topped_up(more).level_with_refilled())
+  (full, first) = (state.topped_up(more), Loss.forfeited_turn)
+  same_leveling(state, full, first)
+  same_leveling(state.leveled_after(first), full.leveled_after(first), :missed_position)
 }
 
-proof fn same_refilled_level(state: State, full: State) {
+proof fn same_leveling(state: State, full: State, loss: Loss) {
   require state.is_like(full)
 
-  claim state.level_with_refilled().is_like(full.level_with_refilled())
+  claim state.leveled_after(loss).is_like(full.leveled_after(loss))
 
+  prove full.has_refill_after(loss) == state.has_refill_after(loss)
   prove every i, it in state.standings {
-    full.is_leading_refilled(full.standings[i]) == state.is_leading_refilled(it)
-  }
-
-  prove full.leading_refilled() == state.leading_refilled()
-}
-
-proof fn same_pace_level(state: State, full: State) {
-  require state.is_like(full)
-
-  claim state.level_with_pace().is_like(full.level_with_pace())
-
-  prove every i, it in state.standings {
-    full.may_set_pace(full.standings[i]) == state.may_set_pace(it)
+    full.may_set_pace(full.standings[i], loss) == state.may_set_pace(it, loss)
   }
 
   prove every i, it in state.standings {
-    full.is_pacesetter(full.standings[i]) == state.is_pacesetter(it)
+    full.is_pacesetter(full.standings[i], loss) == state.is_pacesetter(it, loss)
   }
 
-  prove full.pacesetter() == state.pacesetter()
+  prove full.pacesetter(loss) == state.pacesetter(loss)
 }
 
 // The two differ only in how many items their sources have, and skip the same ones.

@@ -79,72 +79,37 @@ spec fn is_popped<T: Exact>(
     }
 }
 
-// Whether `so_far` is the first of the refilled sources furthest ahead, among the first `count`.
-spec fn State.leads_refilled_among_first(self, count: Int, so_far: Size?) -> Bool {
+// Whether `so_far` is the first of the sources whose pace is furthest on, among the first `count`.
+spec fn State.sets_pace_among_first(self, count: Int, so_far: Size?, loss: Loss) -> Bool {
   if count > @standings.size { return false }
-  index = so_far else return every i in 0..count { not @standings[i].is_refilled() }
-  index < count and @standings[index].is_refilled() and every i in 0..count {
-    lead = @standings[i].lead_over(@standings[index])
-    not @standings[i].is_refilled() or lead < 0 or (lead == 0 and i >= index)
+  index = so_far else return every i in 0..count { not @may_set_pace(@standings[i], loss) }
+  index < count and @may_set_pace(@standings[index], loss) and every i in 0..count {
+    lead = @standings[i].pace(loss).lead_over(@standings[index].pace(loss))
+    not @may_set_pace(@standings[i], loss) or lead < 0 or (lead == 0 and i >= index)
   }
 }
 
 // A source that's ahead of the furthest so far is ahead of all the earlier ones.
-proof fn a_new_leader_leads_them_all(state: State, index: Size, so_far: Size?) {
-  spec next = state.standings[index]
+proof fn a_new_pacesetter_leads_them_all(state: State, index: Size, so_far: Size?, loss: Loss) {
+  spec next = state.standings[index].pace(loss)
 
-  require index < state.standings.size and state.leads_refilled_among_first(index, so_far)
-  require next.is_refilled()
-    and every it in state.standings { not it.is_refilled() or it.source.weight > 0 }
+  require index < state.standings.size and state.sets_pace_among_first(index, so_far, loss)
+  require state.may_set_pace(state.standings[index], loss)
+  require every it in state.standings { not state.may_set_pace(it, loss) or it.source.weight > 0 }
 
-  claim if so_far is some(leader) and next.lead_over(state.standings[leader]) > 0 {
-    state.leads_refilled_among_first(index + 1, index)
+  claim if so_far is some(leader) and next.lead_over(state.standings[leader].pace(loss)) > 0 {
+    state.sets_pace_among_first(index + 1, index, loss)
   }
 
-  if so_far is some(leader) and next.lead_over(state.standings[leader]) > 0 {
-    best = state.standings[leader]
+  if so_far is some(leader) and next.lead_over(state.standings[leader].pace(loss)) > 0 {
+    best = state.standings[leader].pace(loss)
     prove every i in 0..index {
-      if state.standings[i].is_refilled() { state.standings[i].lead_over(next) < 0 }
+      if state.may_set_pace(state.standings[i], loss) {
+        state.standings[i].pace(loss).lead_over(next) < 0
+      }
     } by {
       fractions_are_ordered(
-        state.standings[i].turns,
-        state.standings[i].source.weight,
-        best.turns,
-        best.source.weight,
-        next.turns,
-        next.source.weight,
-      )
-    }
-  }
-}
-
-// Whether `so_far` is the first of the sources whose pace is furthest on, among the first `count`.
-spec fn State.leads_pace_among_first(self, count: Int, so_far: Size?) -> Bool {
-  if count > @standings.size { return false }
-  index = so_far else return every i in 0..count { not @may_set_pace(@standings[i]) }
-  index < count and @may_set_pace(@standings[index]) and every i in 0..count {
-    lead = @standings[i].pace().lead_over(@standings[index].pace())
-    not @may_set_pace(@standings[i]) or lead < 0 or (lead == 0 and i >= index)
-  }
-}
-
-proof fn a_new_pacesetter_leads_them_all(state: State, index: Size, so_far: Size?) {
-  spec next = state.standings[index].pace()
-
-  require index < state.standings.size and state.leads_pace_among_first(index, so_far)
-  require state.may_set_pace(state.standings[index])
-
-  claim if so_far is some(leader) and next.lead_over(state.standings[leader].pace()) > 0 {
-    state.leads_pace_among_first(index + 1, index)
-  }
-
-  if so_far is some(leader) and next.lead_over(state.standings[leader].pace()) > 0 {
-    best = state.standings[leader].pace()
-    prove every i in 0..index {
-      if state.may_set_pace(state.standings[i]) { state.standings[i].pace().lead_over(next) < 0 }
-    } by {
-      fractions_are_ordered(
-        state.standings[i].pace().turns,
+        state.standings[i].pace(loss).turns,
         state.standings[i].source.weight,
         best.turns,
         best.source.weight,
