@@ -44,7 +44,9 @@ fn Lane.is_among(self, rivals: Rivals, position: Size) -> Bool {
 
 // Returns where the slowest of these sources would be if it were given its leeway. A source that's
 // past that limit is far ahead of it.
-fn Schedule.lead_limit(self, rivals: Rivals) -> Cycles? {
+//
+// It's inline so that each caller gets a loop for its own rivals, since some run at every position.
+inline fn Schedule.lead_limit(self, rivals: Rivals) -> Cycles? {
   proved require @is_valid() and (rivals != :ready or @state().owner() is none)
   claim fits(result) and @state().limits_lead_among_first(@lanes.size, result, rivals)
 
