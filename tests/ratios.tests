@@ -15,6 +15,10 @@ data Page { limit: Many, sizes: [Some?; 6] }
 // any since the position before.
 data Filled { source: Size, is_empty: List<Bool>, is_stocked: List<Bool> }
 
+fn Filled.is_skipped(self, sources: [Source], source: Size) -> Bool {
+  @is_empty[source] and sources[source].when_empty == :skip
+}
+
 fn note_stock(edit is_stocked: List<Bool>, sizes: [Size]) {
   for i, size in sizes {
     if size > 0 { is_stocked[i] = true }
@@ -67,40 +71,30 @@ fn run_by_key(sources: [Source], pages: [Page], overlap: Overlap) -> List<Filled
   history
 }
 
-// The bound in README.md, for every stretch in which `b` isn't skipped: with a few items taken off
-// a's count and added to b's, `a` is under their ratio. The reserved positions that it
-// gets aren't counted.
-fn check_pair(sources: [Source], history: [Filled], a: Size, b: Size) {
+// The bound in README.md: with a few items taken off a's count and added to b's, `a` is under their
+// ratio. The reserved positions that it gets aren't counted. It's checked for every stretch that
+// begins where `can_begin_at` allows, and in which `b` isn't skipped.
+fn check_bound(
+  sources: [Source],
+  history: [Filled],
+  a: Size,
+  b: Size,
+  can_begin_at: fn(Int) -> Bool,
+) {
   (weight_a, weight_b) = (sources[a].weight, sources[b].weight)
   slack = 1 + sources.size / 2
 
-  // The most that count_a * weight_b - count_b * weight_a is, in a stretch that ends here.
-  var excess = 0
+  // The most that count_a * weight_b - count_b * weight_a is, in any such stretch that ends here.
+  var excess: Int? = none
   for position, it in history {
-    if it.source == a and not is_placed_at(sources, a, position) { excess += weight_b }
-    if it.source == b { excess = max(excess - weight_a, 0) }
-    if it.is_empty[b] and sources[b].when_empty == :skip { excess = 0 }
-    expect excess < slack * (weight_a + weight_b)
-  }
-}
+    if can_begin_at(position) { excess = max(excess else 0, 0) }
+    if it.is_skipped(sources, b) { excess = none }
 
-// A spaced source may catch up on what its gap cost it, but not on what it missed while it was
-// skipped. So its stretches begin where `b` had an item during that time.
-fn check_spaced_pair(sources: [Source], history: [Filled], a: Size, b: Size) {
-  (weight_a, weight_b) = (sources[a].weight, sources[b].weight)
-  slack = 1 + sources.size / 2
-
-  var excess = 0, is_in_stretch = false
-  for position, it in history {
-    if it.source == a and not is_placed_at(sources, a, position) { excess += weight_b }
-    if it.source == b { excess -= weight_a }
-    if it.is_empty[b] and sources[b].when_empty == :skip { is_in_stretch = false }
-    if it.source == b and it.is_empty[a] and sources[a].when_empty == :skip {
-      excess = 0
-      is_in_stretch = true
-    }
-
-    if is_in_stretch { expect excess < slack * (weight_a + weight_b) }
+    var most = excess else continue
+    if it.source == a and not is_placed_at(sources, a, position) { most += weight_b }
+    if it.source == b { most -= weight_a }
+    expect most < slack * (weight_a + weight_b)
+    excess = most
   }
 }
 
@@ -126,25 +120,6 @@ fn refills_after_a_miss(sources: [Source], history: [Filled]) -> Set<Int> {
   refills
 }
 
-// From each of those refills, a spaced source keeps the bound for as long as `b` isn't skipped.
-fn check_after_refills(sources: [Source], history: [Filled], refills: Set<Int>, a: Size, b: Size) {
-  (weight_a, weight_b) = (sources[a].weight, sources[b].weight)
-  slack = 1 + sources.size / 2
-
-  var excess = 0, is_in_stretch = false
-  for position, it in history {
-    if refills.has(position) {
-      excess = if is_in_stretch { max(excess, 0) } else { 0 }
-      is_in_stretch = true
-    }
-
-    if it.source == a and not is_placed_at(sources, a, position) { excess += weight_b }
-    if it.source == b { excess -= weight_a }
-    if it.is_empty[b] and sources[b].when_empty == :skip { is_in_stretch = false }
-    if is_in_stretch { expect excess < slack * (weight_a + weight_b) }
-  }
-}
-
 fn check_ratios(sources: [Source], pages: [Page]) { check_history(sources, run(sources, pages)) }
 
 fn check_history(sources: [Source], history: [Filled]) {
@@ -153,12 +128,16 @@ fn check_history(sources: [Source], history: [Filled]) {
     if plain.weight == 0 or plain.min_gap > 0 or is_reserving(sources, b) { continue }
     for a, other in sources {
       if a == b { continue }
-      if other.min_gap == 0 {
-        check_pair(sources, history, a, b)
-      } else {
-        check_spaced_pair(sources, history, a, b)
-        check_after_refills(sources, history, refills, a, b)
-      }
+
+      // A spaced source may catch up on what its gap cost it. But it may not catch up on what it
+      // missed while it was skipped, or on anything after one of those refills.
+      check_bound(sources, history, a, b, position => {
+        follows_its_absence = history.get(position - 1) is some(last)
+          and last.source == b
+          and last.is_skipped(sources, a)
+
+        other.min_gap == 0 or follows_its_absence or refills.has(position)
+      })
     }
   }
 }
@@ -275,13 +254,9 @@ fn check_comeback(sources: [Source], start: Many, dry_size: Many, pages: [Page])
   var after = List.filled(2, plenty) + pages
   for edit page in after { page.sizes[0] = none }
 
-  slack = 1 + sources.size / 2
-  var counts = List.filled(sources.size, 0)
-  for position, it in run(sources, before + after) {
-    taker = sources[it.source]
-    if position < past.size or is_placed_at(sources, it.source, position) { continue }
-    counts[it.source] += 1
-    expect (counts[it.source] - slack) * sources[0].weight < (counts[0] + slack) * taker.weight
+  history = run(sources, before + after)
+  for a in 1..sources.size {
+    check_bound(sources, history, a, 0, position => position == past.size)
   }
 }
 
