@@ -1,4 +1,5 @@
 import blend { Batch, Plan, Source }
+import ./drawing { Cramped, Drawn, Few, Many, Some, sources_of, widened, with_cover }
 import ./helpers { lists_of, pattern, weighted }
 
 test "a batch can end in the middle of a cycle, and the next one picks up there" {
@@ -66,4 +67,47 @@ test "a cursor is refused if any one weight or gap has changed, by however littl
 test "a limit that's far beyond the lists is the same as none" {
   plan = weighted([2, 1])
   expect plan.blend(lists_of([3, 2]), limit: Size.largest()) == plan.blend(lists_of([3, 2]))
+}
+
+fn check_against_blending_once(drawn: [Drawn], owners: [Some], limits: [Many]) {
+  plan = Plan.new(sources_of(drawn, owners))
+  var lists = lists_of(drawn.map(it => it.size)), cursor = plan.start(), items = List<Text>()
+  once = plan.blend(lists)
+
+  for limit in limits {
+    batch = plan.blend(lists, limit, from: cursor)
+    items += batch.items
+    lists = batch.leftovers
+    cursor = batch.next
+  }
+
+  rest = plan.blend(lists, from: cursor)
+  expect items + rest.items == once.items
+  expect rest.leftovers == once.leftovers and rest.next == once.next and rest.ending == once.ending
+}
+
+test "any batches give the same list as blending once" (
+  drawn: List<Cramped>,
+  owners: List<Some>,
+  limits: List<Few>,
+) {
+  check_against_blending_once(drawn.first_items(5).map(widened), owners, limits.map(it => Many(it)))
+}
+
+test "with large weights and long gaps, batches give the same list as blending once" (
+  drawn: List<Drawn>,
+  owners: List<Some>,
+  limits: List<Some>,
+) {
+  check_against_blending_once(drawn.first_items(6), owners, limits.map(it => Many(it)))
+}
+
+test "with a busy stand-in, batches give the same list as blending once" (
+  between: Few,
+  paid: Cramped,
+  others: List<Cramped>,
+  owners: List<Some>,
+  limits: List<Some>,
+) {
+  check_against_blending_once(with_cover(between, paid, others), owners, limits.map(it => Many(it)))
 }

@@ -120,3 +120,17 @@ pub fn Overlap.lists(self, sizes: [Size], round: Size = 0) -> List<List<Text>> {
     "{Char(key)} {round}/{source}/{i}"
   }))
 }
+
+// Drawn plans seldom keep a stand-in busy. Here the first source has slots, and soon runs out.
+pub fn with_cover(between: Few, paid: Cramped, others: [Cramped]) -> List<Drawn> {
+  covered = Drawn {
+    ..widened(paid),
+    when_empty: :skip,
+    slots: Slots { first: 0, between },
+    size: paid.refill,
+    stand_in: 1,
+  }
+
+  List.filled(1, covered)
+    + others.first_items(4).map(it => Drawn { ..widened(it), size: 4 * it.size })
+}

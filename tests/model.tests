@@ -4,7 +4,7 @@ import blend { Cursor, Ending, Plan, Source }
 import json
 import ./drawing {
   Change, Cramped, Drawn, Few, Many, Overlap, Slots, Some, changing, is_reserving, sources_of,
-  widened,
+  widened, with_cover,
 }
 import ./helpers { key_of, lists_of, saved_keys }
 
@@ -216,20 +216,6 @@ test "a feed of 80, 15 and 5 agrees with the model" {
   check_against_model([posts, suggestions, promotions], [], [50; 8])
 }
 
-// Drawn plans seldom keep a stand-in busy. Here the first source has slots, and soon runs out.
-fn with_cover(between: Few, paid: Cramped, others: [Cramped]) -> List<Drawn> {
-  covered = Drawn {
-    ..widened(paid),
-    when_empty: :skip,
-    slots: Slots { first: 0, between },
-    size: paid.refill,
-    stand_in: 1,
-  }
-
-  List.filled(1, covered)
-    + others.first_items(4).map(it => Drawn { ..widened(it), size: 4 * it.size })
-}
-
 test "plans with a busy stand-in agree with the model" (
   between: Few,
   paid: Cramped,
@@ -239,7 +225,6 @@ test "plans with a busy stand-in agree with the model" (
 ) {
   drawn = with_cover(between, paid, others)
   check_against_model(drawn, owners, limits.first_items(8).map(it => Many(it)))
-  check_against_blending_once(drawn, owners, limits.map(it => Many(it)))
 }
 
 test "plans that change on the way agree with the model" (
@@ -321,37 +306,4 @@ test "with a busy stand-in, batches by key agree with the model" (
   pages: List<Page>,
 ) {
   check_keys_against_model(with_cover(between, paid, others), [], overlap, pages.first_items(8))
-}
-
-fn check_against_blending_once(drawn: [Drawn], owners: [Some], limits: [Many]) {
-  plan = Plan.new(sources_of(drawn, owners))
-  var lists = lists_of(drawn.map(it => it.size)), cursor = plan.start(), items = List<Text>()
-  once = plan.blend(lists)
-
-  for limit in limits {
-    batch = plan.blend(lists, limit, from: cursor)
-    items += batch.items
-    lists = batch.leftovers
-    cursor = batch.next
-  }
-
-  rest = plan.blend(lists, from: cursor)
-  expect items + rest.items == once.items
-  expect rest.leftovers == once.leftovers and rest.next == once.next and rest.ending == once.ending
-}
-
-test "any batches give the same list as blending once" (
-  drawn: List<Cramped>,
-  owners: List<Some>,
-  limits: List<Few>,
-) {
-  check_against_blending_once(drawn.first_items(5).map(widened), owners, limits.map(it => Many(it)))
-}
-
-test "with large weights and long gaps, batches give the same list as blending once" (
-  drawn: List<Drawn>,
-  owners: List<Some>,
-  limits: List<Some>,
-) {
-  check_against_blending_once(drawn.first_items(6), owners, limits.map(it => Many(it)))
 }
