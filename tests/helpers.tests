@@ -36,6 +36,9 @@ pub fn spelled(batch: KeyedBatch<Text>) -> Text {
 
 fn piles(lists: [List<Text>]) -> Text { lists.map(list => list.join("")).join("|") }
 
+// Returns the cursor as it is once it's been saved and loaded.
+pub fn reloaded(cursor: Cursor) -> Cursor { json.decode<Cursor>(json.encode(cursor)) }
+
 data SavedKey { key: Text, position: Size }
 data SavedCursor is Json { shown: List<SavedKey> = [] }
 

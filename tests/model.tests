@@ -1,12 +1,11 @@
 // Compares the package with a slow model, which works each position out from the blend so far.
 
-import blend { Cursor, Ending, Plan, Source }
-import json
+import blend { Batch, Cursor, Ending, KeyedBatch, Plan, Source }
 import ./drawing {
   Change, Cramped, Drawn, Few, Many, Overlap, Slots, Some, changing, is_reserving, sources_of,
   widened, with_cover,
 }
-import ./helpers { key_of, lists_of, saved_keys }
+import ./helpers { key_of, reloaded, saved_keys }
 
 type Model {
   sources: List<Source>,
@@ -124,7 +123,7 @@ fn Model.stop_catching_up(edit self) {
   }
 }
 
-fn Model.fill(edit self, limit: Size, keying: Keying = :without_keys) -> Ending {
+fn Model.fill(edit self, limit: Size, keying: Keying) -> Ending {
   @dropped.clear()
   all = List.filled_by(@sources.size, source => source)
   for back in all.filter(it => @away.has(it) and not @is_skipped(it)) {
@@ -148,35 +147,80 @@ fn Model.fill(edit self, limit: Size, keying: Keying = :without_keys) -> Ending 
   ending
 }
 
-// Any changes are made before the third page.
-fn check_against_model(drawn: [Drawn], owners: [Some], limits: [Many], changes: [Change?] = []) {
+fn Model.dropped_by(self, source: Size) -> List<Text> {
+  @dropped.filter(it => it.0 == source).map(it => it.1)
+}
+
+fn Model.remembered(self) -> List<(Text, Size)> {
+  var remembered = List<(Text, Size)>()
+  for position, it in @keys {
+    if it is some(key) { remembered.push((key, position)) }
+  }
+
+  remembered
+}
+
+// One batch, and whether the lists are refilled after it.
+data Request { limit: Many, keying: Keying, is_refilled: Bool }
+
+// Any changes are made before the third batch. Each batch starts from a cursor that was saved.
+fn check_against_model(
+  drawn: [Drawn],
+  owners: [Some],
+  requests: [Request],
+  overlap: Overlap = Overlap { letters: 0, seed: 0 },
+  changes: [Change?] = [],
+) {
   sources = sources_of(drawn, owners)
   var plan = Plan.new(sources)
-  var lists = lists_of(drawn.map(it => it.size)), cursor = plan.start()
+  var lists = overlap.lists(drawn.map(it => it.size)), cursor = plan.start()
   var model = Model { sources, lists, forfeited: List.filled(drawn.size, 0) }
 
-  for page, limit in limits {
-    if page == 2 {
+  for number, request in requests {
+    if number == 2 {
       model.sources = changing(sources, changes)[1]
       plan = Plan.new(model.sources)
     }
 
-    batch = plan.blend(lists, limit, from: cursor)
-    expect batch.ending == model.fill(limit)
+    ending = model.fill(request.limit, request.keying)
+    batch = request.blend(plan, lists, reloaded(cursor))
     expect batch.items == model.items[cursor.position..]
     expect batch.sources == model.history[cursor.position..]
-    expect batch.leftovers == model.lists
+    expect batch.dropped == List.filled_by(sources.size, source => model.dropped_by(source))
+    expect batch.leftovers == model.lists and batch.ending == ending
+    expect saved_keys(batch.next) == model.remembered()
 
-    // Every other page, so that a source has time to run dry.
-    if page % 2 == 1 {
-      for source, it in drawn {
-        model.lists[source].append(List.filled_by(it.refill, i => "{source}/{page}/{i}"))
+    if request.is_refilled {
+      for source, more in overlap.lists(drawn.map(it => it.refill), number + 1) {
+        model.lists[source] += more
       }
     }
 
-    lists = model.lists
-    cursor = batch.next
+    (lists, cursor) = (model.lists, batch.next)
   }
+}
+
+fn Request.blend(self, plan: Plan, lists: List<List<Text>>, from: Cursor) -> KeyedBatch<Text> {
+  if @keying is :by_key(memory) {
+    return plan.blend_by_key(lists, key_of, @limit, from, memory)
+  }
+
+  Batch { items, sources, leftovers, next, ending } = plan.blend(lists, @limit, from)
+  KeyedBatch { items, sources, dropped: lists.map(_ => List<Text>()), leftovers, next, ending }
+}
+
+// The lists are refilled after every other batch, so that a source has time to run dry.
+fn without_keys(limits: [Many]) -> List<Request> {
+  List.filled_by(limits.size, i => Request {
+    limit: limits[i],
+    keying: :without_keys,
+    is_refilled: i % 2 == 1,
+  })
+}
+
+// Limits are drawn small here, so that a memory spans several batches.
+fn with_any_keying(drawn: [(Some, Keying, Bool)]) -> List<Request> {
+  drawn.first_items(8).map(((limit, keying, is_refilled)) => Request { limit, keying, is_refilled })
 }
 
 test "batches with refills agree with the model" (
@@ -184,7 +228,8 @@ test "batches with refills agree with the model" (
   owners: List<Some>,
   limits: List<Some>,
 ) {
-  check_against_model(drawn.first_items(5).map(widened), owners, limits.map(it => Many(it)))
+  requests = without_keys(limits.map(it => Many(it)))
+  check_against_model(drawn.first_items(5).map(widened), owners, requests)
 }
 
 test "large weights, long gaps and recurring slots agree with the model" (
@@ -192,7 +237,7 @@ test "large weights, long gaps and recurring slots agree with the model" (
   owners: List<Some>,
   limits: List<Many>,
 ) {
-  check_against_model(drawn.first_items(6), owners, limits.first_items(8))
+  check_against_model(drawn.first_items(6), owners, without_keys(limits.first_items(8)))
 }
 
 test "a feed of 80, 15 and 5 agrees with the model" {
@@ -213,7 +258,7 @@ test "a feed of 80, 15 and 5 agrees with the model" {
     slots: each(none, Slots { first: 2, between: 9 }),
   }
 
-  check_against_model([posts, suggestions, promotions], [], [50; 8])
+  check_against_model([posts, suggestions, promotions], [], without_keys([50; 8]))
 }
 
 test "plans with a busy stand-in agree with the model" (
@@ -223,8 +268,8 @@ test "plans with a busy stand-in agree with the model" (
   owners: List<Some>,
   limits: List<Some>,
 ) {
-  drawn = with_cover(between, paid, others)
-  check_against_model(drawn, owners, limits.first_items(8).map(it => Many(it)))
+  requests = without_keys(limits.first_items(8).map(it => Many(it)))
+  check_against_model(with_cover(between, paid, others), owners, requests)
 }
 
 test "plans that change on the way agree with the model" (
@@ -235,67 +280,26 @@ test "plans that change on the way agree with the model" (
   limits: [Many; 6],
   changes: List<Change?>,
 ) {
-  check_against_model(with_cover(between, paid, others), owners, limits, changes)
-}
-
-data Page { limit: Some, keying: Keying, is_refilled: Bool }
-
-fn check_keys_against_model(drawn: [Drawn], owners: [Some], overlap: Overlap, pages: [Page]) {
-  sources = sources_of(drawn, owners)
-  plan = Plan.new(sources)
-  var lists = overlap.lists(drawn.map(it => it.size)), cursor = plan.start()
-  var model = Model { sources, lists, forfeited: List.filled(drawn.size, 0) }
-
-  for number, page in pages {
-    ending = model.fill(page.limit, page.keying)
-    start = cursor.position
-    expected = (model.items[start..], model.history[start..], model.lists[..], ending)
-    if page.keying is :by_key(memory) {
-      batch = plan.blend_by_key(lists, key_of, page.limit, cursor, memory)
-      expect (batch.items[..], batch.sources[..], batch.leftovers[..], batch.ending) == expected
-      expect batch.dropped
-        == List.filled_by(sources.size, i => model.dropped.filter(it => it.0 == i).map(it => it.1))
-      cursor = batch.next
-    } else {
-      batch = plan.blend(lists, page.limit, cursor)
-      expect (batch.items[..], batch.sources[..], batch.leftovers[..], batch.ending) == expected
-      cursor = batch.next
-    }
-
-    var remembered = List<(Text, Size)>()
-    for position, it in model.keys {
-      if it is some(key) { remembered.push((key, position)) }
-    }
-
-    expect saved_keys(cursor) == remembered
-    cursor = json.decode<Cursor>(json.encode(cursor))
-
-    if page.is_refilled {
-      for source, more in overlap.lists(drawn.map(it => it.refill), number + 1) {
-        model.lists[source] += more
-      }
-    }
-
-    lists = model.lists
-  }
+  drawn = with_cover(between, paid, others)
+  check_against_model(drawn, owners, without_keys(limits), changes: changes)
 }
 
 test "batches by key agree with the model, whatever their memories" (
   drawn: List<Cramped>,
   owners: List<Some>,
   overlap: Overlap,
-  pages: List<Page>,
+  requests: List<(Some, Keying, Bool)>,
 ) {
-  check_keys_against_model(drawn.first_items(5).map(widened), owners, overlap, pages.first_items(8))
+  check_against_model(drawn.first_items(5).map(widened), owners, with_any_keying(requests), overlap)
 }
 
 test "with large weights and long gaps, batches by key agree with the model" (
   drawn: List<Drawn>,
   owners: List<Some>,
   overlap: Overlap,
-  pages: List<Page>,
+  requests: List<(Some, Keying, Bool)>,
 ) {
-  check_keys_against_model(drawn.first_items(6), owners, overlap, pages.first_items(8))
+  check_against_model(drawn.first_items(6), owners, with_any_keying(requests), overlap)
 }
 
 test "with a busy stand-in, batches by key agree with the model" (
@@ -303,7 +307,7 @@ test "with a busy stand-in, batches by key agree with the model" (
   paid: Cramped,
   others: List<Cramped>,
   overlap: Overlap,
-  pages: List<Page>,
+  requests: List<(Some, Keying, Bool)>,
 ) {
-  check_keys_against_model(with_cover(between, paid, others), [], overlap, pages.first_items(8))
+  check_against_model(with_cover(between, paid, others), [], with_any_keying(requests), overlap)
 }
