@@ -59,8 +59,7 @@ pub fn last_sources(rounds: [Round]) -> List<Size> {
 
     plan = Plan.new(round.sources)
     batch = plan.blend(lists, round.limit, cursor)
-    saved = json.decode<Cursor>(json.encode(cursor))
-    keyed = plan.blend_by_key(lists, item => item, round.limit, saved, memory: 0)
+    keyed = plan.blend_by_key(lists, item => item, round.limit, reloaded(cursor), memory: 0)
     expect keyed.items == batch.items and keyed.next == batch.next
     (sources, lists, cursor) = (batch.sources, batch.leftovers, batch.next)
   }

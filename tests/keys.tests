@@ -1,13 +1,10 @@
 // Blends by key. A letter is an item with that key, and * is an item with none.
 
-import blend { Cursor, Plan, Source }
-import json
-import ./helpers { key_of, letters, spelled, weighted }
+import blend { Plan, Source }
+import ./helpers { key_of, letters, reloaded, spelled, weighted }
 
 const skipped = Source { weight: 1, when_empty: :skip }
 const stopping = Source { weight: 1, when_empty: :stop }
-
-fn reloaded(cursor: Cursor) -> Cursor { json.decode<Cursor>(json.encode(cursor)) }
 
 test "the copy whose turn comes first is shown" {
   batch = weighted([2, 1], :skip).blend_by_key(letters(["abcxd", "xae"]), key_of)

@@ -1,7 +1,7 @@
 import blend { Cursor, Plan, Source, max_total_weight }
 import json
 import ./drawing { Drawn, Many, Some, sources_of }
-import ./helpers { key_of, letters, lists_of, pattern, spelled, weighted }
+import ./helpers { key_of, letters, lists_of, pattern, reloaded, spelled, weighted }
 
 fn feed() -> Plan {
   Plan.new([
@@ -62,7 +62,7 @@ test "a source can forfeit more turns than 32 bits hold, and still be saved" {
   plan = weighted([max_total_weight - 1, 1], :skip)
   cursor = plan.blend(lists_of([0, 11])).next
   expect json.encode(cursor).contains(`"turns":"9999999990"`)
-  expect plan.blend(lists_of([0, 0]), from: json.decode<Cursor>(json.encode(cursor))).next == cursor
+  expect plan.blend(lists_of([0, 0]), from: reloaded(cursor)).next == cursor
 }
 
 const saved_with_keys =
@@ -121,7 +121,7 @@ test "a cursor can be saved before every page" (
   var lists = lists_of(drawn.map(it => it.size)), cursor = plan.start()
 
   for limit in limits {
-    loaded = json.decode<Cursor>(json.encode(cursor))
+    loaded = reloaded(cursor)
     expect loaded == cursor
 
     batch = plan.blend(lists, limit, from: loaded)

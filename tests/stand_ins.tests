@@ -1,9 +1,8 @@
 // Paid promotions reserve positions, and house promotions stand in for them.
 
-import blend { Batch, Cursor, Plan, Source }
-import json
+import blend { Batch, Plan, Source }
 import ./drawing { Cramped, Few, Some, sources_of, widened }
-import ./helpers { key_of, letters, lists_of, pattern, spelled }
+import ./helpers { key_of, letters, lists_of, pattern, reloaded, spelled }
 
 const posts = Source { weight: 1, when_empty: :stop }
 const paid = Source { weight: 0, when_empty: :skip, reserved: [1, 4, 7], stand_in: 2 }
@@ -24,8 +23,6 @@ fn told(batch: Batch<Text>) -> Text {
   left = batch.leftovers.map(list => list.join(" ")).join("|")
   "{batch.items.join(" ")}, {batch.ending}, left {left}"
 }
-
-fn reloaded(cursor: Cursor) -> Cursor { json.decode<Cursor>(json.encode(cursor)) }
 
 test "the stand-in takes the reserved positions of a source that has run out" {
   batch = Plan.new([posts, paid, house]).blend(lists([six_posts, "b1", "c1 c2 c3"]))
@@ -148,23 +145,23 @@ test "sources that all have gaps keep their ratio beside a stand-in that's over 
 }
 
 // A call with new lists, by a plan whose stand-ins may be new too.
-data Page { limit: Some, sizes: [Few; 4], stand_ins: [Few; 4] }
+data Reassignment { limit: Some, sizes: [Few; 4], stand_ins: [Few; 4] }
 
 // This only looks at what came out, and knows nothing of turns.
 test "however stand-ins change, cursors go on, gaps hold and nobody's position is taken early" (
   drawn: [Cramped; 4],
   owners: List<Few>,
-  pages: List<Page>,
+  calls: List<Reassignment>,
 ) {
   var sources = sources_of(drawn.map(widened), owners.map(it => Some(it)))
   var cursor = Plan.new(sources).start(), history = List<Size>()
-  for page in pages {
-    for i, it in page.stand_ins {
+  for call in calls {
+    for i, it in call.stand_ins {
       sources[i].stand_in = if it == i or it == 4 { none } else { it }
     }
 
-    var sizes = page.sizes.map(it => Size(it))
-    batch = Plan.new(sources).blend(lists_of(sizes), page.limit, reloaded(cursor))
+    var sizes = call.sizes.map(it => Size(it))
+    batch = Plan.new(sources).blend(lists_of(sizes), call.limit, reloaded(cursor))
     for taker in batch.sources {
       expect not history.last_items(sources[taker].min_gap).has(taker)
       owner = sources.find_where(it => it.reserved.has(history.size))
