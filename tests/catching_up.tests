@@ -3,6 +3,7 @@
 
 import blend { Plan, Source }
 import ./helpers { Round, last_counts, last_sources, lists_of, pattern_of }
+import ./news_feed { house_items, news_feed, paid_items }
 
 const posts = Source { weight: 1, when_empty: :skip }
 const videos = Source { weight: 5, when_empty: :skip, min_gap: 1 }
@@ -102,19 +103,13 @@ test "a stand-in that's over its share still waits after a refill, and doesn't s
 }
 
 test "it still waits where all the others have gaps" {
-  news = Source { ..videos, weight: 10 }
-  promotions = Source { ..videos, weight: 1, min_gap: 5 }
-  covered = Source { ..unweighted, reserved: List.filled_by(211, i => 4 * i + 2), stand_in: 3 }
-  sources = [news, news, promotions, posts, covered]
+  sources = news_feed([house_items, paid_items(211)])
   rounds = drought(sources, [3000, 3000, 3000, 210, 0], [0, 0, 0, 1000, 0], 844)
   expect_about(last_counts(rounds), [571, 571, 57, 0, 0])
 }
 
 test "a former stand-in that's only ahead of spaced sources has its lead written off" {
-  news = Source { ..videos, weight: 10 }
-  promotions = Source { ..videos, weight: 1, min_gap: 5 }
-  covered = Source { ..unweighted, reserved: List.filled_by(211, i => 4 * i + 2), stand_in: 3 }
-  sources = [news, news, promotions, posts, covered]
+  sources = news_feed([house_items, paid_items(211)])
   var rounds = drought(sources, [3000, 3000, 3000, 210, 0], [0, 0, 0, 1000, 0], 844)
   rounds[1].limit = 1100
   expect last_counts(rounds) == [524, 523, 53, 0, 0]

@@ -1,5 +1,6 @@
 import blend { Plan, Source }
 import ./helpers { lists_of, pattern }
+import ./news_feed { news_feed, pinned_house_items }
 
 const posts = Source { weight: 5, when_empty: :stop }
 const suggestions = Source { weight: 2, when_empty: :skip }
@@ -56,10 +57,7 @@ test "so do those of a weighted source, even if they come to more than its share
 }
 
 test "sources that all have gaps keep their ratio beside one that reserves more than its share" {
-  news = Source { weight: 10, when_empty: :skip, min_gap: 1 }
-  promotions = Source { weight: 1, when_empty: :skip, min_gap: 5 }
-  every_fourth = Source { ..notices, weight: 1, reserved: List.filled_by(210, i => 4 * i + 2) }
-  plan = Plan.new([news, news, promotions, every_fourth])
+  plan = Plan.new(news_feed([pinned_house_items(210)]))
   all = pattern(plan.blend(lists_of([999; 4]), limit: 840))
   expect (all.count("a"), all.count("b"), all.count("c"), all.count("d")) == (300, 300, 30, 210)
 }

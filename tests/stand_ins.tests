@@ -3,6 +3,7 @@
 import blend { Batch, Plan, Source }
 import ./drawing { Cramped, Few, Some, sources_of, widened }
 import ./helpers { key_of, letters, lists_of, pattern, reloaded, spelled }
+import ./news_feed { house_items, news_feed, paid_items }
 
 const posts = Source { weight: 1, when_empty: :stop }
 const paid = Source { weight: 0, when_empty: :skip, reserved: [1, 4, 7], stand_in: 2 }
@@ -136,10 +137,7 @@ test "a stand-in that passes up a position neither drops repeats there nor ends 
 
 // Without waiting, the stand-in's surplus would swell the shares, and promotions would get none.
 test "sources that all have gaps keep their ratio beside a stand-in that's over its share" {
-  news = Source { weight: 10, when_empty: :skip, min_gap: 1 }
-  promotions = Source { weight: 1, when_empty: :skip, min_gap: 5 }
-  every_fourth = Source { ..paid, reserved: List.filled_by(210, i => 4 * i + 2), stand_in: 3 }
-  plan = Plan.new([news, news, promotions, Source { ..house, weight: 1 }, every_fourth])
+  plan = Plan.new(news_feed([house_items, paid_items(210)]))
   all = pattern(plan.blend(lists_of([999, 999, 999, 999, 0]), limit: 840))
   expect (all.count("a"), all.count("b"), all.count("c"), all.count("d")) == (300, 300, 30, 210)
 }
