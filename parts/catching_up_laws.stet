@@ -108,13 +108,14 @@ pub proof fn a_refill_ends_catching_up(
   require (so_far.size == 0 and is_refill and plan.is_in_reach_of_all(pair.b, from))
     or plan.is_held(pair, start, so_far, from.turns(pair.a), from.turns(pair.b))
 
-  claim if plan.blend(lists, limit, from) returns batch and plan.lasts(pair.b, batch) {
+  claim if plan.blend(lists, limit, from) returns batch
+      and plan.is_unskipped(pair.b, batch.leftovers) {
     stretch = so_far + batch.sources
     plan.keeps_unreserved_ratio(pair, start, stretch)
       and plan.is_held(pair, start, stretch, batch.next.turns(pair.a), batch.next.turns(pair.b))
   }
 
-  if plan.blend(lists, limit, from) returns batch and plan.lasts(pair.b, batch) {
+  if plan.blend(lists, limit, from) returns batch and plan.is_unskipped(pair.b, batch.leftovers) {
     first = plan.state(from, lists).resumed()
     if so_far.size == 0 and is_refill and plan.is_in_reach_of_all(pair.b, from) {
       state = plan.state(from, lists)
@@ -145,7 +146,7 @@ pub spec fn Plan.is_held(
 // The source isn't far ahead of any that has a weight and no gap.
 pub spec fn Plan.is_in_reach_of_all(self, source: Size, cursor: Cursor) -> Bool {
   every other, it in @sources {
-    if other != source and it.weight > 0 and it.min_gap == 0 { @is_in_reach(cursor, source, other) }
+    if other != source and it.is_gapless() { @is_in_reach(cursor, source, other) }
   }
 }
 
@@ -169,9 +170,7 @@ pub proof fn plain_sources_are_never_far_ahead(
     prove first.has_sources_of(plan)
     prove first.is_possible()
     prove every other, it in plan.sources {
-      if other != source and it.weight > 0 and it.min_gap == 0 {
-        plan.is_in_reach(batch.next, source, other)
-      }
+      if other != source and it.is_gapless() { plan.is_in_reach(batch.next, source, other) }
     } by {
       prove first.standings[other].turns == from.turns(other)
       in_reach_after(first, source, other, batch.sources, batch.sources.size)

@@ -32,8 +32,7 @@ pub proof fn reserved_positions_are_kept_by_key(
   source: Size,
   at: Size,
 ) {
-  require source < plan.sources.size
-  require any position in plan.sources[source].reserved { position == from.position + at }
+  require source < plan.sources.size and plan.sources[source].reserves(from.position + at)
 
   claim if plan.blend_by_key(lists, its_key, limit, from, memory) returns batch
       and at < batch.sources.size {

@@ -186,11 +186,10 @@ pub proof fn cycles_are_exact(plan: Plan, lists: List<List<Int>>, cycles: Size) 
 
 pub spec fn Plan.is_plain_for<T: Exact>(self, lists: [List<T>], cycles: Int) -> Bool {
   lists.size == @sources.size and every i, source in @sources {
-    source.has_no_placement_rule() and lists[i].size >= cycles * source.weight
+    not source.has_placement_rule(covers_for_any(i, @sources))
+      and lists[i].size >= cycles * source.weight
   }
 }
-
-spec fn Source.has_no_placement_rule(self) -> Bool { @min_gap == 0 and @reserved.size == 0 }
 
 // A reserved position goes to its source, unless that has run out and is to be skipped.
 pub proof fn reserved_positions_are_kept(
@@ -201,8 +200,7 @@ pub proof fn reserved_positions_are_kept(
   source: Size,
   at: Size,
 ) {
-  require source < plan.sources.size
-  require any position in plan.sources[source].reserved { position == from.position + at }
+  require source < plan.sources.size and plan.sources[source].reserves(from.position + at)
 
   claim if plan.blend(lists, limit, from) returns batch and at < batch.sources.size {
     batch.sources[at] == source

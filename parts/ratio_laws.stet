@@ -5,8 +5,7 @@ part of blend
 // Two sources, of which `a` mustn't crowd out `b`.
 pub spec data Pair { a: Size, b: Size }
 
-// Both have a weight, and no placement rule, so neither is a stand-in. The plan's other sources can
-// have any rules.
+// Both have a weight, and no placement rule. The plan's other sources can have any rules.
 pub spec fn Plan.has_plain(self, pair: Pair) -> Bool {
   pair.a != pair.b and @is_plain(pair.a) and @is_plain(pair.b)
 }
@@ -14,8 +13,7 @@ pub spec fn Plan.has_plain(self, pair: Pair) -> Bool {
 spec fn Plan.is_plain(self, source: Size) -> Bool {
   @sources.get(source) is some(it)
     and it.weight > 0
-    and it.has_no_placement_rule()
-    and not covers_for_any(source, @sources)
+    and not it.has_placement_rule(covers_for_any(source, @sources))
 }
 
 // With a few items taken off a's count and as many added to b's, `a` is under their ratio.
@@ -39,12 +37,13 @@ pub proof fn ratios_are_kept(
 ) {
   require plan.has_plain(pair) and plan.is_stretch(pair, since, so_far, from)
 
-  claim if plan.blend(lists, limit, from) returns batch and plan.lasts(pair.b, batch) {
+  claim if plan.blend(lists, limit, from) returns batch
+      and plan.is_unskipped(pair.b, batch.leftovers) {
     plan.keeps_ratio(pair, so_far + batch.sources)
       and plan.is_stretch(pair, since, so_far + batch.sources, batch.next)
   }
 
-  if plan.blend(lists, limit, from) returns batch and plan.lasts(pair.b, batch) {
+  if plan.blend(lists, limit, from) returns batch and plan.is_unskipped(pair.b, batch.leftovers) {
     a_stretch_can_begin_after_any_batch(plan, pair, from, lists, limit)
     first = plan.state(from, lists).resumed()
     turns_after(first, pair.a, batch.sources, batch.sources.size)
@@ -106,15 +105,17 @@ spec fn Plan.is_in_reach(self, cursor: Cursor, ahead: Int, behind: Int) -> Bool 
     < (cursor.turns(behind) + @sources.size / 2) * @weight(ahead)
 }
 
-// Whether the source got to the end of the batch without being skipped.
-pub spec fn Plan.lasts(self, source: Size, batch: Batch<Int>) -> Bool {
-  @is_unskipped(source, batch.leftovers)
-}
-
+// Whether the source isn't skipped when it has these items. Of a batch's leftovers, that says that
+// it got to the end of the batch without being skipped.
 pub spec fn Plan.is_unskipped<T: Exact>(self, source: Size, leftovers: [List<T>]) -> Bool {
   source < @sources.size
     and source < leftovers.size
     and (@sources[source].when_empty == :stop or leftovers[source].size > 0)
+}
+
+// No law uses this. It stays because it's public, so a caller's own claims may name it.
+pub spec fn Plan.lasts(self, source: Size, batch: Batch<Int>) -> Bool {
+  @is_unskipped(source, batch.leftovers)
 }
 
 spec fn Plan.weight(self, source: Int) -> Int { @sources.get(source)?.weight else 0 }
@@ -131,11 +132,12 @@ pub proof fn waiting_never_ends_a_blend(
 ) {
   require plan.weight(source) > 0 and plan.sources[source].min_gap == 0
 
-  claim if plan.blend(lists, limit, from) returns batch and plan.lasts(source, batch) {
+  claim if plan.blend(lists, limit, from) returns batch
+      and plan.is_unskipped(source, batch.leftovers) {
     batch.ending != :none_permitted
   }
 
-  if plan.blend(lists, limit, from) returns batch and plan.lasts(source, batch) {
+  if plan.blend(lists, limit, from) returns batch and plan.is_unskipped(source, batch.leftovers) {
     someone_is_due(plan.state(batch.next, batch.leftovers), source)
   }
 }

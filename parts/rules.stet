@@ -86,10 +86,10 @@ spec fn Standing.is_ready(self, position: Int) -> Bool {
   @source.weight > 0 and not @is_skipped() and @has_room_at(position)
 }
 
+spec fn Source.is_gapless(self) -> Bool { @weight > 0 and @min_gap == 0 }
+
 // It's in line for every position that isn't reserved.
-spec fn Standing.is_steady(self) -> Bool {
-  @source.weight > 0 and @source.min_gap == 0 and not @is_skipped()
-}
+spec fn Standing.is_steady(self) -> Bool { @source.is_gapless() and not @is_skipped() }
 
 // Even with one turn fewer, it has had as many cycles' worth as `other` would with `leeway` more.
 spec fn Standing.is_far_ahead_of(self, other: Standing, leeway: Int) -> Bool {
@@ -217,9 +217,12 @@ spec fn State.has_nothing_to_resume(self) -> Bool {
   }
 }
 
-spec fn Standing.has_placement_rule(self) -> Bool {
-  @source.min_gap > 0 or @source.reserved.size > 0 or @is_stand_in
+// The placement rules are a gap, reserved positions and being a stand-in.
+spec fn Source.has_placement_rule(self, is_stand_in: Bool) -> Bool {
+  @min_gap > 0 or @reserved.size > 0 or is_stand_in
 }
+
+spec fn Standing.has_placement_rule(self) -> Bool { @source.has_placement_rule(@is_stand_in) }
 
 // After a forfeited turn, it's where the source is. After a missed position, it's where it was
 // before its latest turn, without its reserved items if it has a placement rule.
@@ -229,12 +232,10 @@ spec fn Standing.pace(self, loss: Loss) -> Standing {
   Standing { ..self, turns }
 }
 
-spec fn Standing.is_gapless(self) -> Bool { @source.weight > 0 and @source.min_gap == 0 }
-
 spec fn State.may_set_pace(self, standing: Standing, loss: Loss) -> Bool {
   if loss == :forfeited_turn { return standing.is_refilled_after(loss) }
   standing.source.weight > 0 and not any other in @standings {
-    other.is_gapless() and standing.is_far_ahead_of(other, @leeway())
+    other.source.is_gapless() and standing.is_far_ahead_of(other, @leeway())
   }
 }
 

@@ -74,7 +74,7 @@ pub spec fn Plan.has_cover(self, source: Int, stand_in: Size, position: Int) -> 
   @sources.get(source) is some(it)
     and it.when_empty == :skip
     and it.stand_in == stand_in
-    and any reserved in it.reserved { reserved == position }
+    and it.reserves(position)
 }
 
 // Whether a batch that began with `earlier` could go on with this source, and keep its gap from all
@@ -128,7 +128,7 @@ pub proof fn only_reserved_positions_are_covered_by_key(
 pub spec fn Plan.may_fill(self, source: Size, position: Int) -> Bool {
   rules = @sources.get(source) else return false
   rules.weight > 0
-    or (any reserved in rules.reserved { reserved == position })
+    or rules.reserves(position)
     or any other in 0..@sources.size { @has_cover(other, source, position) }
 }
 

@@ -11,7 +11,7 @@ spec fn State.owed(self, cycles: Int) -> Int { @standings.sum(it => it.owed(cycl
 // No source has a placement rule, too few items or too many turns.
 spec fn State.is_on_course(self, cycles: Int) -> Bool {
   every it in @standings {
-    it.source.has_no_placement_rule()
+    not it.has_placement_rule()
       and (it.last_position is not some(last) or last < @position)
       and it.remaining >= it.owed(cycles)
       and it.turns >= 0

@@ -26,11 +26,8 @@ spec fn KeyedState.keeps_reserved(self, plan: Plan, source: Size, at: Size) -> B
   sources = @dealt.sources
   @is_counted()
     and source < plan.sources.size
-    and @state.standings.size == plan.sources.size
-    and (every i, it in @state.standings { it.source == plan.sources[i] })
-    and (any position in plan.sources[source].reserved {
-      position == @state.position - sources.size + at
-    })
+    and @state.has_sources_of(plan)
+    and plan.sources[source].reserves(@state.position - sources.size + at)
     and (at >= sources.size
       or sources[at] == source
       or (@state.standings[source].is_skipped()

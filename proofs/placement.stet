@@ -17,15 +17,14 @@ proof fn standing_after(first: State, sources: [Size], count: Int) {
 }
 
 proof fn owner_is_due(plan: Plan, state: State, source: Size) {
-  require source < state.standings.size and state.standings.size == plan.sources.size
-  require every i, standing in state.standings { standing.source == plan.sources[i] }
+  require source < state.standings.size and state.has_sources_of(plan)
   claim if state.standings[source].owns(state.position) { state.due() == source }
 }
 
 // No source's latest item is too close to a position that it has reserved.
 spec fn State.leaves_room(self, plan: Plan) -> Bool {
-  @standings.size == plan.sources.size and every i, standing in @standings {
-    standing.source == plan.sources[i] and every reserved in standing.source.reserved {
+  @has_sources_of(plan) and every standing in @standings {
+    every reserved in standing.source.reserved {
       reserved < @position
         or standing.last_position is not some(last)
         or reserved - last > standing.source.min_gap

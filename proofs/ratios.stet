@@ -121,8 +121,7 @@ spec fn State.keeps_in_reach(self, a: Int, b: Int) -> Bool {
     and @standings[a].source.weight > 0
     and @standings[a].source.reserved.size == 0
     and (every it in @standings { not it.source.is_covered_by(a) })
-    and @standings[b].source.weight > 0
-    and @standings[b].source.min_gap == 0
+    and @standings[b].source.is_gapless()
     and not @standings[a].is_far_ahead_of(@standings[b], @leeway())
 }
 

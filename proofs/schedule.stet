@@ -45,12 +45,10 @@ spec fn Schedule.follows_from(self, first: Schedule, sources: [Size]) -> Bool {
     and @position == first.position + sources.size
     and first.state().picks(sources)
     and @state() == first.state().after(sources.size)
-    and @lanes.size == first.lanes.size
+    and @has_sources_of(first)
     and (every source in sources { source < @lanes.size })
     and every source, lane in first.lanes {
-      @lanes[source].source == lane.source
-        and @lanes[source].is_stand_in == lane.is_stand_in
-        and @lanes[source].remaining == lane.remaining - sources.count_of(source)
+      @lanes[source].remaining == lane.remaining - sources.count_of(source)
     }
 }
 

@@ -50,7 +50,7 @@ spec fn Standing.is_among(self, rivals: Rivals, position: Int) -> Bool {
   match rivals {
     :ready => @is_ready(position)
     :steady => @is_steady()
-    :gapless => @is_gapless()
+    :gapless => @source.is_gapless()
   }
 }
 
