@@ -9,7 +9,7 @@ import json { Json }
 
 part parts/plan, parts/cursor, parts/schedule, parts/shares, parts/leads, parts/resuming
 part parts/by_key, parts/memory
-part parts/rules, parts/laws, parts/ratio_laws
+part parts/rules, parts/law_terms, parts/laws, parts/ratio_laws
 part parts/key_rules, parts/key_laws, parts/key_placement_laws, parts/key_batch_laws
 part parts/stand_in_laws, parts/catching_up_laws
 part proofs/schedule, proofs/shares, proofs/placement, proofs/batches, proofs/refills

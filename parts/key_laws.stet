@@ -2,11 +2,6 @@
 
 part of blend
 
-// The items that the laws are stated for: a number, with any key or none.
-type Keyed = (Int, Text?)
-
-fn its_key(item: Keyed) -> Text? { item.1 }
-
 // Each item is in just one of the blend, the dropped items and the leftovers, in its list's order.
 pub proof fn every_item_is_accounted_for(
   plan: Plan,

@@ -84,11 +84,6 @@ pub proof fn batches_match_blending_once(
   }
 }
 
-pub spec fn is_longer_by(count: Int, longer: Size?, shorter: Size?) -> Bool {
-  limit = shorter else return longer is none
-  longer is some(whole) and whole == count + limit
-}
-
 // Appending `more` to the leftovers and going on is the same as having had those items all along.
 // That holds for a :stop source even if it ran out, and for a :skip source as long as it didn't.
 pub proof fn refills_match_blending_once(
@@ -142,22 +137,6 @@ pub proof fn refills_match_blending_once(
     )
     dealing_joins(whole, Batch { ..first, leftovers: refilled }, second, once)
     cursors_match(plan, once.next, second.next, once.leftovers)
-  }
-}
-
-pub spec fn are_joined<T: Exact>(fronts: [List<T>], backs: [List<T>], joined: [List<T>]) -> Bool {
-  backs.size == fronts.size
-    and joined.size == fronts.size
-    and every i, list in joined { identical(list, fronts[i] + backs[i]) }
-}
-
-pub spec fn Plan.is_refilled_in_time<T: Exact>(
-  self,
-  leftovers: [List<T>],
-  more: [List<T>],
-) -> Bool {
-  leftovers.size == @sources.size and more.size == @sources.size and every i, source in @sources {
-    source.when_empty == :stop or leftovers[i].size > 0 or more[i].size == 0
   }
 }
 

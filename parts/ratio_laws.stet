@@ -10,12 +10,6 @@ pub spec fn Plan.has_plain(self, pair: Pair) -> Bool {
   pair.a != pair.b and @is_plain(pair.a) and @is_plain(pair.b)
 }
 
-spec fn Plan.is_plain(self, source: Size) -> Bool {
-  @sources.get(source) is some(it)
-    and it.weight > 0
-    and not it.has_placement_rule(covers_for_any(source, @sources))
-}
-
 // With a few items taken off a's count and as many added to b's, `a` is under their ratio.
 pub spec fn Plan.keeps_ratio(self, pair: Pair, stretch: [Size]) -> Bool {
   slack = 1 + @sources.size / 2
@@ -104,23 +98,6 @@ spec fn Plan.is_in_reach(self, cursor: Cursor, ahead: Int, behind: Int) -> Bool 
   (cursor.turns(ahead) - 1) * @weight(behind)
     < (cursor.turns(behind) + @sources.size / 2) * @weight(ahead)
 }
-
-// Whether the source isn't skipped when it has these items. Of a batch's leftovers, that says that
-// it got to the end of the batch without being skipped.
-pub spec fn Plan.is_unskipped<T: Exact>(self, source: Size, leftovers: [List<T>]) -> Bool {
-  source < @sources.size
-    and source < leftovers.size
-    and (@sources[source].when_empty == :stop or leftovers[source].size > 0)
-}
-
-// No law uses this. It stays because it's public, so a caller's own claims may name it.
-pub spec fn Plan.lasts(self, source: Size, batch: Batch<Int>) -> Bool {
-  @is_unskipped(source, batch.leftovers)
-}
-
-spec fn Plan.weight(self, source: Int) -> Int { @sources.get(source)?.weight else 0 }
-
-spec fn Cursor.turns(self, source: Int) -> Int { @progress.get(source)?.turns else 0 }
 
 // Making a source that's far ahead wait never leaves nobody to go, while there's one to wait for.
 pub proof fn waiting_never_ends_a_blend(

@@ -77,18 +77,6 @@ pub spec fn Plan.has_cover(self, source: Int, stand_in: Size, position: Int) -> 
     and it.reserves(position)
 }
 
-// Whether a batch that began with `earlier` could go on with this source, and keep its gap from all
-// of its items and its reserved positions.
-pub spec fn Plan.has_room(self, source: Size, from: Cursor, earlier: [Size]) -> Bool {
-  rules = @sources.get(source) else return false
-  position = from.position + earlier.size
-  (from.progress.get(source)?.last_position is not some(last) or position - last > rules.min_gap)
-    and (every at, it in earlier { it != source or earlier.size - at > rules.min_gap })
-    and every reserved in rules.reserved {
-      reserved < position or reserved - position > rules.min_gap
-    }
-}
-
 // A source without a weight gets nothing but its own reserved positions, and those of :skip sources
 // that name it. So it gets none of their turns by weight, and nothing as a stand-in's stand-in.
 pub proof fn only_reserved_positions_are_covered(
