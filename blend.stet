@@ -12,7 +12,8 @@ part parts/by_key, parts/memory
 part parts/rules, parts/law_terms, parts/laws, parts/ratio_laws
 part parts/key_rules, parts/key_laws, parts/key_placement_laws, parts/key_batch_laws
 part parts/stand_in_laws, parts/catching_up_laws
-part proofs/schedule, proofs/shares, proofs/placement, proofs/batches, proofs/refills
+part proofs/schedule, proofs/shares, proofs/leads, proofs/resuming
+part proofs/states, proofs/placement, proofs/batches, proofs/refills
 part proofs/cycles, proofs/ratios, proofs/stand_ins, proofs/catching_up
 part proofs/by_key, proofs/repeats, proofs/key_placement, proofs/key_batches
 

@@ -64,12 +64,6 @@ proof fn batches_join(
   )
 }
 
-proof fn cursors_match<T: Exact>(plan: Plan, a: Cursor, b: Cursor, lists: [List<T>]) {
-  require a.suits(plan) and b.suits(plan) and lists.size == plan.sources.size
-  require plan.state(a, lists) == plan.state(b, lists) and a.sightings() == b.sightings()
-  claim a == b
-}
-
 proof fn dealing_joins(
   lists: [List<Int>],
   first: Batch<Int>,

@@ -50,12 +50,6 @@ spec fn Schedule.is_in_step<T: Owned>(self, piles: Piles<T>, memory: Memory) -> 
     and every i, lane in @lanes { lane.remaining == piles.waiting[i].size }
 }
 
-spec fn Schedule.has_sources_of(self, other: Schedule) -> Bool {
-  @lanes.size == other.lanes.size and every i, lane in other.lanes {
-    @lanes[i].source == lane.source and @lanes[i].is_stand_in == lane.is_stand_in
-  }
-}
-
 // It's still the source's turn after it drops an item, unless that leaves it skipped.
 proof fn dropping_keeps_the_turn(state: State, source: Int) {
   require 0 <= source < state.standings.size and state.standings[source].remaining > 0

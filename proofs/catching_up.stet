@@ -154,11 +154,3 @@ proof fn held_after(
     still_held(plan, pair, start, stretch, first.after(count - 1), sources[count - 1])
   }
 }
-
-proof fn cursor_is_in_reach(plan: Plan, cursor: Cursor, lists: [List<Int>], a: Int, b: Int) {
-  spec state = plan.state(cursor, lists)
-
-  require state.standings.size == plan.sources.size and state.keeps_in_reach(a, b)
-
-  claim plan.is_in_reach(cursor, a, b)
-}

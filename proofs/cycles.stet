@@ -19,53 +19,6 @@ spec fn State.is_on_course(self, cycles: Int) -> Bool {
   }
 }
 
-// Shortfalls add up, so if none of the permitted sources is behind, they aren't behind together.
-proof fn nobody_behind(state: State, standings: [Standing], turns: Int, weight: Int) {
-  require every it in standings {
-    not state.is_permitted(it) or turns * it.source.weight <= it.turns * weight
-  }
-
-  claim turns * standings.sum(it => state.weight_of(it))
-    <= standings.sum(it => state.turns_of(it)) * weight
-
-  if standings.size > 0 {
-    nobody_behind(state, standings[..standings.size - 1], turns, weight)
-  }
-}
-
-proof fn furthest_is_behind(state: State, due: Int) {
-  require 0 <= due < state.standings.size and state.is_furthest_behind(state.standings[due])
-  claim state.shortfall(state.standings[due]) > 0
-
-  weight = state.permitted_weight()
-  turns = state.permitted_turns() + 1
-  if every it in state.standings { not state.is_permitted(it) or state.shortfall(it) <= 0 } {
-    nobody_behind(state, state.standings, turns, weight)
-  }
-}
-
-// One of the first `count` sources that's furthest behind, or -1 if none of them is permitted.
-spec fn leader_among_first(state: State, count: Int) -> Int {
-  require 0 <= count <= state.standings.size
-  claim -1 <= result < count
-  claim result < 0 or state.is_permitted(state.standings[result])
-  claim every i in 0..count {
-    not state.is_permitted(state.standings[i])
-      or (result >= 0
-        and state.shortfall(state.standings[i]) <= state.shortfall(state.standings[result]))
-  }
-
-  if count == 0 { return -1 }
-  leader = leader_among_first(state, count - 1)
-  last = state.standings[count - 1]
-  if state.is_permitted(last)
-      and (leader < 0 or state.shortfall(last) > state.shortfall(state.standings[leader])) {
-    count - 1
-  } else {
-    leader
-  }
-}
-
 proof fn owed_to_the_permitted(state: State, cycles: Int, count: Int) {
   require state.is_on_course(cycles) and 0 <= count <= state.standings.size
   claim state.standings[..count].sum(it => if state.is_permitted(it) { it.owed(cycles) } else { 0 })

@@ -63,15 +63,6 @@ proof fn in_reach_at_last(now: KeyedState<Keyed>, limit: Size?, a: Int, b: Int) 
   }
 }
 
-proof fn cursor_is_level<T: Exact>(plan: Plan, pair: Pair, cursor: Cursor, lists: [List<T>]) {
-  spec state = plan.state(cursor, lists)
-
-  require state.standings.size == plan.sources.size
-  require state.keeps_in_reach(pair.a, pair.b) and state.keeps_in_reach(pair.b, pair.a)
-
-  claim plan.is_level(pair, cursor)
-}
-
 // Since it had `start`, the source has had a turn for each item shown, and no others unless
 // skipped.
 spec fn KeyedState.counts_turns(self, source: Size, start: Int) -> Bool {

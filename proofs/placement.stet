@@ -2,25 +2,6 @@
 
 part of blend
 
-// What the first `count` picks have done to each source.
-proof fn standing_after(first: State, sources: [Size], count: Int) {
-  require first.picks(sources) and 0 <= count <= sources.size
-  require first.standings.size <= 1 << 56
-  claim first.after(count).position == first.position + count
-  claim every i, standing in first.standings {
-    first.after(count).standings[i].source == standing.source
-      and first.after(count).standings[i].remaining
-        == standing.remaining - sources[..count].count_of(i)
-  }
-
-  if count > 0 { standing_after(first, sources, count - 1) }
-}
-
-proof fn owner_is_due(plan: Plan, state: State, source: Size) {
-  require source < state.standings.size and state.has_sources_of(plan)
-  claim if state.standings[source].owns(state.position) { state.due() == source }
-}
-
 // No source's latest item is too close to a position that it has reserved.
 spec fn State.leaves_room(self, plan: Plan) -> Bool {
   @has_sources_of(plan) and every standing in @standings {

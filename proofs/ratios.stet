@@ -3,11 +3,6 @@
 
 part of blend
 
-// How far `standing` is ahead of `pace` in cycles, times both their weights.
-spec fn Standing.lead_over(self, pace: Standing) -> Int {
-  @turns * pace.source.weight - pace.turns * @source.weight
-}
-
 // Adds up the leads over the source `due`. Its own is 0, and that of `slow` is counted exactly.
 proof fn leads_add_up(state: State, due: Int, slow: Int, count: Int) {
   spec pace = state.standings[due]
@@ -32,13 +27,6 @@ proof fn leads_add_up(state: State, due: Int, slow: Int, count: Int) {
 // Whether one more turn would take `pace` far ahead of this source.
 spec fn Standing.trails(self, pace: Standing, leeway: Int) -> Bool {
   (@turns + leeway) * pace.source.weight <= pace.turns * @source.weight
-}
-
-// For fractions, if a / b <= c / d <= e / f then a / b <= e / f, strictly so if either step is.
-proof fn fractions_are_ordered(a: Int, b: Int, c: Int, d: Int, e: Int, f: Int) {
-  require b > 0 and d > 0 and f > 0 and a * d <= c * b and c * f <= e * d
-  claim a * f <= e * b
-  claim if a * d < c * b or c * f < e * d { a * f < e * b }
 }
 
 // A source that trailed would be further behind its share than the one that's furthest behind.
@@ -106,13 +94,6 @@ proof fn no_steady_source_trails(state: State, due: Int, steady: Int) {
   }
 }
 
-// No source has negative turns, or an item in the future.
-spec fn State.is_possible(self) -> Bool {
-  every it in @standings {
-    it.turns >= 0 and (it.last_position is not some(last) or last < @position)
-  }
-}
-
 // `a` gets no reserved positions, `b` has no gap, and `a` isn't far ahead of `b`.
 spec fn State.keeps_in_reach(self, a: Int, b: Int) -> Bool {
   0 <= a < @standings.size
@@ -169,6 +150,23 @@ proof fn in_reach_after(first: State, a: Int, b: Int, sources: [Size], count: In
     in_reach_after(first, a, b, sources, count - 1)
     still_in_reach(first.after(count - 1), a, b)
   }
+}
+
+proof fn cursor_is_in_reach(plan: Plan, cursor: Cursor, lists: [List<Int>], a: Int, b: Int) {
+  spec state = plan.state(cursor, lists)
+
+  require state.standings.size == plan.sources.size and state.keeps_in_reach(a, b)
+
+  claim plan.is_in_reach(cursor, a, b)
+}
+
+proof fn cursor_is_level<T: Exact>(plan: Plan, pair: Pair, cursor: Cursor, lists: [List<T>]) {
+  spec state = plan.state(cursor, lists)
+
+  require state.standings.size == plan.sources.size
+  require state.keeps_in_reach(pair.a, pair.b) and state.keeps_in_reach(pair.b, pair.a)
+
+  claim plan.is_level(pair, cursor)
 }
 
 // A source has a turn for each of its items, and no others until it's skipped.

@@ -53,35 +53,6 @@ proof fn same_leveling(state: State, full: State, loss: Loss) {
   prove full.pacesetter(loss) == state.pacesetter(loss)
 }
 
-// The two differ only in how many items their sources have, and skip the same ones.
-spec fn State.is_like(self, other: State) -> Bool {
-  @position == other.position
-    and @standings.size == other.standings.size
-    and every i, it in @standings {
-      other.standings[i] == Standing { ..it, remaining: other.standings[i].remaining }
-        and other.standings[i].is_skipped() == it.is_skipped()
-    }
-}
-
-proof fn same_source_is_due(state: State, full: State) {
-  require state.is_like(full)
-
-  claim full.owner() == state.owner() and full.due() == state.due()
-
-  prove every i, it in state.standings { full.standings[i].is_skipped() == it.is_skipped() }
-  prove full.owner() == state.owner()
-  prove every i, it in state.standings {
-    full.is_permitted(full.standings[i]) == state.is_permitted(it)
-  }
-
-  prove full.standings.map(it => full.weight_of(it))
-    == state.standings.map(it => state.weight_of(it))
-  prove full.standings.map(it => full.turns_of(it)) == state.standings.map(it => state.turns_of(it))
-  prove every i, it in state.standings {
-    full.is_furthest_behind(full.standings[i]) == state.is_furthest_behind(it)
-  }
-}
-
 proof fn same_next_state<T: Exact>(state: State, more: [List<T>]) {
   require state.can_wait_for(more) and not state.is_stopped()
   claim state.topped_up(more).due() == state.due() and not state.topped_up(more).is_stopped()

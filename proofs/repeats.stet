@@ -12,21 +12,6 @@ proof fn accounted_for_at_last(now: KeyedState<Keyed>, limit: Size?, lists: List
   }
 }
 
-// Each standing has a count of its list's items.
-spec fn KeyedState.is_counted(self) -> Bool {
-  @dealt.lists.size == @state.standings.size <= 1 << 56
-    and @dealt.dropped.size == @state.standings.size
-    and @dealt.sources.size == @dealt.items.size
-    and every i, it in @state.standings { it.remaining == @dealt.lists[i].size }
-}
-
-proof fn still_counted(now: KeyedState<Keyed>, limit: Size?, source: Int) {
-  require now.is_counted() and now.taker(limit) == source
-  claim now.state.due() == source and not now.state.is_stopped()
-  claim now.next(source, its_key).is_counted()
-  claim now.state.next().position == now.state.position + 1
-}
-
 spec fn keys_at(now: KeyedState<Keyed>, so_far: [Text?]) -> [Text?] {
   so_far + now.dealt.items.map(its_key)
 }

@@ -1,4 +1,5 @@
-// Ties the search in parts/shares.stet to the rule, which compares every pair of sources.
+// Ties the search in parts/shares.stet to the rule, which compares every pair of sources, and shows
+// what follows for the source that's slowest and the one that's furthest behind.
 
 part of blend
 
@@ -24,17 +25,7 @@ spec fn Lane.is_free_at(self, position: Int) -> Bool {
     and (@progress.last_position is not some(last) or last < position)
 }
 
-// Whether comparing turns with this limit stays within 128 bits.
-spec fn fits(limit: Cycles?) -> Bool {
-  limit is not some(it)
-    or (0 <= it.turns <= (max_total_weight + 1) << 56 and 0 < it.weight <= max_total_weight)
-}
-
 spec fn Limits.fit(self) -> Bool { fits(@reserving) and fits(@others) }
-
-spec fn Standing.is_past(self, limit: Cycles?) -> Bool {
-  limit is some(most) and (@turns - 1) * most.weight >= most.turns * @source.weight
-}
 
 spec fn Standing.competes(self, position: Int, limits: Limits) -> Bool {
   @is_ready(position)
@@ -44,30 +35,6 @@ spec fn Standing.competes(self, position: Int, limits: Limits) -> Bool {
 // Whether the sources that compete under these limits are just those that the rule permits.
 spec fn Schedule.are_lead_limits(self, limits: Limits) -> Bool {
   every it in @state().standings { it.competes(@position, limits) == @state().is_permitted(it) }
-}
-
-spec fn Standing.is_among(self, rivals: Rivals, position: Int) -> Bool {
-  match rivals {
-    :ready => @is_ready(position)
-    :steady => @is_steady()
-    :gapless => @source.is_gapless()
-  }
-}
-
-// Whether being past `limit` is the same as being far ahead of one of the rivals, among the first
-// `count` sources.
-spec fn State.limits_lead_among_first(self, count: Int, limit: Cycles?, rivals: Rivals) -> Bool {
-  count <= @standings.size and every it in @standings {
-    it.is_past(limit) == any i in 0..count {
-      @standings[i].is_among(rivals, @position) and it.is_far_ahead_of(@standings[i], @leeway())
-    }
-  }
-}
-
-// Whether the position is nobody's, and comes after every source's latest item.
-spec fn State.is_open(self) -> Bool {
-  @owner() is none
-    and every it in @standings { it.last_position is not some(last) or last < @position }
 }
 
 spec fn State.is_close(self, standing: Standing, turns: Int, weight: Int) -> Bool {
@@ -118,4 +85,51 @@ proof fn slowest_is_permitted(state: State, steady: Int) {
   require state.standings[steady].is_steady()
 
   claim slowest >= 0 and state.is_permitted(state.standings[slowest])
+}
+
+// Shortfalls add up, so if none of the permitted sources is behind, they aren't behind together.
+proof fn nobody_behind(state: State, standings: [Standing], turns: Int, weight: Int) {
+  require every it in standings {
+    not state.is_permitted(it) or turns * it.source.weight <= it.turns * weight
+  }
+
+  claim turns * standings.sum(it => state.weight_of(it))
+    <= standings.sum(it => state.turns_of(it)) * weight
+
+  if standings.size > 0 {
+    nobody_behind(state, standings[..standings.size - 1], turns, weight)
+  }
+}
+
+proof fn furthest_is_behind(state: State, due: Int) {
+  require 0 <= due < state.standings.size and state.is_furthest_behind(state.standings[due])
+  claim state.shortfall(state.standings[due]) > 0
+
+  weight = state.permitted_weight()
+  turns = state.permitted_turns() + 1
+  if every it in state.standings { not state.is_permitted(it) or state.shortfall(it) <= 0 } {
+    nobody_behind(state, state.standings, turns, weight)
+  }
+}
+
+// One of the first `count` sources that's furthest behind, or -1 if none of them is permitted.
+spec fn leader_among_first(state: State, count: Int) -> Int {
+  require 0 <= count <= state.standings.size
+  claim -1 <= result < count
+  claim result < 0 or state.is_permitted(state.standings[result])
+  claim every i in 0..count {
+    not state.is_permitted(state.standings[i])
+      or (result >= 0
+        and state.shortfall(state.standings[i]) <= state.shortfall(state.standings[result]))
+  }
+
+  if count == 0 { return -1 }
+  leader = leader_among_first(state, count - 1)
+  last = state.standings[count - 1]
+  if state.is_permitted(last)
+      and (leader < 0 or state.shortfall(last) > state.shortfall(state.standings[leader])) {
+    count - 1
+  } else {
+    leader
+  }
 }

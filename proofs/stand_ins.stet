@@ -2,11 +2,6 @@
 
 part of blend
 
-spec fn State.has_sources_of(self, plan: Plan) -> Bool {
-  @standings.size == plan.sources.size
-    and every i, it in @standings { it.source == plan.sources[i] }
-}
-
 proof fn stand_in_is_due(plan: Plan, state: State, source: Size, stand_in: Size) {
   require state.has_sources_of(plan) and plan.has_cover(source, stand_in, state.position)
 
