@@ -7,15 +7,21 @@ must not panic
 
 import json { Json }
 
-part parts/plan, parts/cursor, parts/schedule, parts/shares, parts/leads, parts/resuming
-part parts/by_key, parts/memory
-part parts/rules, parts/law_terms, parts/laws, parts/ratio_laws
-part parts/key_rules, parts/key_laws, parts/key_placement_laws, parts/key_batch_laws
-part parts/stand_in_laws, parts/catching_up_laws
-part proofs/schedule, proofs/shares, proofs/leads, proofs/resuming
+// The code: what a caller passes in, who gets each position, and how the items are moved.
+part parts/plan, parts/cursor
+part parts/schedule, parts/shares, parts/leads, parts/resuming
+part parts/without_keys, parts/by_key, parts/memory, parts/lists
+
+// The rules that the code is proved to follow, and the laws that follow from them.
+part parts/rules, parts/key_rules, parts/law_terms
+part parts/laws, parts/ratio_laws, parts/stand_in_laws, parts/catching_up_laws
+part parts/key_laws, parts/key_placement_laws, parts/key_batch_laws
+
+// The lemmas for the code, and then those for the laws.
+part proofs/schedule, proofs/shares, proofs/leads, proofs/resuming, proofs/by_key
 part proofs/states, proofs/placement, proofs/batches, proofs/refills
 part proofs/cycles, proofs/ratios, proofs/stand_ins, proofs/catching_up
-part proofs/by_key, proofs/repeats, proofs/key_placement, proofs/key_batches
+part proofs/repeats, proofs/key_placement, proofs/key_batches
 
 // A source is named by its index in the plan, which is also the index of its list.
 pub data Batch<T: Owned> {
@@ -85,86 +91,8 @@ pub fn Plan.blend<T: Owned>(
   var schedule = Schedule.new(self, cursor, lists.map(list => list.size))
   prove schedule.state() == @state(cursor, lists)
   schedule.resume()
-  reverse_each(edit lists)
-  room = schedule.room(limit)
-  var (items, sources, ending) = schedule.run(edit lists, limit, room)
-  free_spare_room(edit items, room)
-  free_spare_room(edit sources, room)
-  reverse_each(edit lists)
+  (items, sources, ending) = schedule.deal(edit lists, limit)
   next = schedule.cursor(cursor.shown)
   prove schedule.state() == @state(next, lists)
   Batch { items, sources, leftovers: lists, next, ending }
-}
-
-// Fills positions until it can't or has filled `limit`, and returns the item and the source of
-// each. The lists are reversed, so that taking a first item doesn't shift the others.
-fn Schedule.run<T: Owned>(
-  edit self,
-  edit waiting: List<List<T>>,
-  limit: Size?,
-  room: Size,
-) -> (List<T>, List<Size>, Ending) {
-  proved require @is_valid() and @position <= farthest_start and @has_counts_of(waiting)
-  claim @follows_from(old self, result.1) and @has_counts_of(waiting)
-  claim is_popped(old waiting, result.1, result.0, waiting)
-  claim @state().ends_with(result.2, result.1.size, limit)
-
-  var items = List<T>(), sources = List<Size>()
-  items.reserve(room)
-  sources.reserve(room)
-
-  while sources.size != limit {
-    decreases @lanes.sum(lane => lane.remaining)
-    invariant @follows_from(old self, sources) and @has_counts_of(waiting)
-
-    // The items so far are just what has been taken off the lists.
-    invariant is_popped(old waiting, sources, items, waiting)
-
-    reserver = @reserver()
-    owner = @owner(reserver)
-    due = owner else @furthest_behind() else return (items, sources, :none_permitted)
-
-    // The list itself says whether it has run out, so there's no guard here that needs claims.
-    item = waiting.get(due)?.pop() else return (items, sources, :ran_out(due))
-    @take_turn(due, reserver, is_reserved: owner is not none)
-    items.push(item)
-    sources.push(due)
-  }
-
-  (items, sources, :full)
-}
-
-// A caller may keep many of the lists that it's given, so they hold no more spare room than if
-// they'd grown by doubling.
-fn free_spare_room<T: Owned>(edit list: List<T>, room: Size) {
-  claim identical(list, old list)
-
-  if 2 * list.size < room { list.shrink_to_fit() }
-}
-
-fn reverse_each<T: Owned>(edit lists: List<List<T>>) {
-  claim lists.size == (old lists).size
-  claim every i, list in old lists { identical(lists[i], list.reversed()) }
-
-  for edit list in lists { list.reverse() }
-}
-
-// The nth item that's marked with a source is the nth entry of that source's list, and the entries
-// after those are its leftovers. So none is moved out of order, repeated or lost.
-pub spec fn is_dealt<T: Exact>(
-  lists: [List<T>],
-  sources: [Size],
-  items: [T],
-  leftovers: [List<T>],
-) -> Bool {
-  items.size == sources.size
-    and leftovers.size == lists.size
-    and (every i, source in sources {
-      nth = sources[..i].count_of(source)
-      source < lists.size and nth < lists[source].size and identical(items[i], lists[source][nth])
-    })
-    and every source, list in lists {
-      used = sources.count_of(source)
-      used <= list.size and identical(leftovers[source], list[used..])
-    }
 }

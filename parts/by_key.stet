@@ -150,7 +150,8 @@ fn Schedule.drop_repeats<T: Owned>(
   }
 }
 
-// Where a batch's items are, while it's being blended.
+// Where a batch's items are, while it's being blended by key. parts/without_keys.stet says why
+// `Plan.blend` doesn't use this.
 type Piles<T: Owned> {
   waiting: List<List<T>>,  // Each is reversed, so that taking its first item shifts no others.
   items: List<T> = [],

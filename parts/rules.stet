@@ -1,5 +1,5 @@
-// The rules for cursors and for each position, in the terms that the claims use. None of this is
-// compiled, and it calls none of the code that it judges.
+// The rules for cursors, for each position and for where the items go, in the terms that the claims
+// use. None of this is compiled, and it calls none of the code that it judges.
 
 part of blend
 
@@ -356,4 +356,24 @@ pub spec fn State.ends_with(self, ending: Ending, size: Int, limit: Size?) -> Bo
       (limit is not some(most) or size < most) and @due() == source and @is_stopped()
     :none_permitted => (limit is not some(most) or size < most) and @due() is none
   }
+}
+
+// The nth item that's marked with a source is the nth entry of that source's list, and the entries
+// after those are its leftovers. So none is moved out of order, repeated or lost.
+pub spec fn is_dealt<T: Exact>(
+  lists: [List<T>],
+  sources: [Size],
+  items: [T],
+  leftovers: [List<T>],
+) -> Bool {
+  items.size == sources.size
+    and leftovers.size == lists.size
+    and (every i, source in sources {
+      nth = sources[..i].count_of(source)
+      source < lists.size and nth < lists[source].size and identical(items[i], lists[source][nth])
+    })
+    and every source, list in lists {
+      used = sources.count_of(source)
+      used <= list.size and identical(leftovers[source], list[used..])
+    }
 }

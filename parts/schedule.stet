@@ -1,4 +1,7 @@
 // Decides which source fills each position. It never sees the items, only how many there are.
+//
+// Keep generic code out of this file and the others that it calls. Their guards need claims, and a
+// caller's release checks generic code again without those. test/release.sh tests that.
 
 part of blend
 

@@ -1,0 +1,19 @@
+// List helpers that both ways of blending use.
+
+part of blend
+
+// A list is reversed while it's being blended, so that taking its first item shifts no others.
+fn reverse_each<T: Owned>(edit lists: List<List<T>>) {
+  claim lists.size == (old lists).size
+  claim every i, list in old lists { identical(lists[i], list.reversed()) }
+
+  for edit list in lists { list.reverse() }
+}
+
+// A caller may keep many of the lists that it's given, so they hold no more spare room than if
+// they'd grown by doubling.
+fn free_spare_room<T: Owned>(edit list: List<T>, room: Size) {
+  claim identical(list, old list)
+
+  if 2 * list.size < room { list.shrink_to_fit() }
+}
