@@ -8,7 +8,7 @@ must not panic
 import json { Json }
 
 // The code: what a caller passes in, who gets each position, and how the items are moved.
-part parts/plan, parts/cursor
+part parts/plan, parts/cursor, parts/beginning
 part parts/schedule, parts/shares, parts/leads, parts/resuming
 part parts/without_keys, parts/by_key, parts/memory, parts/lists
 
@@ -84,13 +84,8 @@ pub fn Plan.blend<T: Owned>(
       and last == @state(result.next, result.leftovers)
   }
 
-  if lists.size != @sources.size { fail :wrong_list_count(lists.size, @sources.size) }
   cursor = from else @start()
-  if not @accepts(cursor) { fail :wrong_cursor }
-
-  var schedule = Schedule.new(self, cursor, lists.map(list => list.size))
-  prove schedule.state() == @state(cursor, lists)
-  schedule.resume()
+  var schedule = @begin_batch(cursor, lists)
   (items, sources, ending) = schedule.deal(edit lists, limit)
   next = schedule.cursor(cursor.shown)
   prove schedule.state() == @state(next, lists)

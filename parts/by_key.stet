@@ -43,13 +43,8 @@ pub fn Plan.blend_by_key<T: Owned>(
       and last.remembered() == result.next.sightings()
   }
 
-  if lists.size != @sources.size { fail :wrong_list_count(lists.size, @sources.size) }
   cursor = from else @start()
-  if not @accepts(cursor) { fail :wrong_cursor }
-
-  var schedule = Schedule.new(self, cursor, lists.map(list => list.size))
-  prove schedule.state() == @state(cursor, lists)
-  schedule.resume()
+  var schedule = @begin_batch(cursor, lists)
   var keys = Memory.new(cursor, memory), piles = Piles.new(lists)
   prove identical(schedule.keyed_state(piles, keys), @keyed_state(cursor, old lists, memory))
   ending = schedule.run_by_key(edit piles, edit keys, key_of, limit)

@@ -30,6 +30,12 @@ spec fn Schedule.state(self) -> State {
   State { position: @position, standings: @lanes.map(lane => lane.standing()) }
 }
 
+spec fn Schedule.has_lanes_for(self, plan: Plan) -> Bool {
+  @lanes.size == plan.sources.size and every i, lane in @lanes {
+    lane.source == plan.sources[i] and lane.is_stand_in == covers_for_any(i, plan.sources)
+  }
+}
+
 spec fn Schedule.has_sources_of(self, other: Schedule) -> Bool {
   @lanes.size == other.lanes.size and every i, lane in other.lanes {
     @lanes[i].source == lane.source and @lanes[i].is_stand_in == lane.is_stand_in
