@@ -90,7 +90,7 @@ fn Schedule.run_by_key<T: Owned>(
     spec before = @keyed_state(piles, memory)
     prove before.taker(limit) == due
     if key_of(piles.front(due)) is some(key) { memory.add(key, @position) }
-    @take_turn(due, reserver, is_reserved: owner is not none)
+    @take_turn(due, reserver, is_owner: owner is not none)
     piles.show(due)
     prove identical(@keyed_state(piles, memory), before.next(due, key_of))
   }

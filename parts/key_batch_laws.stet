@@ -53,7 +53,7 @@ spec fn Dealt.is_the_join_of(self, first: Dealt<T>, second: Dealt<T>) -> Bool {
 // Appending `more` to the leftovers and going on is the same as having had those items all along.
 // That holds for a :stop source even if it ran out, and for a :skip source as long as it didn't.
 //
-// The second batch needs room for an item. Otherwise the single one would be full before it came to
+// The second batch's limit can't be 0. Otherwise the single one would be full before it came to
 // the repeats that the first dropped as it ran out.
 pub proof fn refills_match_blending_once_by_key(
   plan: Plan,

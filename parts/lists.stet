@@ -10,10 +10,10 @@ fn reverse_each<T: Owned>(edit lists: List<List<T>>) {
   for edit list in lists { list.reverse() }
 }
 
-// A caller may keep many of the lists that it's given, so they hold no more spare room than if
+// A caller may keep many of the lists that it's given, so they hold no more spare capacity than if
 // they'd grown by doubling.
-fn free_spare_room<T: Owned>(edit list: List<T>, room: Size) {
+fn free_spare_capacity<T: Owned>(edit list: List<T>, capacity: Size) {
   claim identical(list, old list)
 
-  if 2 * list.size < room { list.shrink_to_fit() }
+  if 2 * list.size < capacity { list.shrink_to_fit() }
 }

@@ -46,8 +46,8 @@ fn Memory.into_keys(take self, position: Size) -> List<ShownKey> {
   claim result.map(it => it.sighting())
     == sightings.filter(it => is_within(old @span, it.position, position))
 
-  (horizon, room) = (@horizon(position), @shown.size)
+  (horizon, capacity) = (@horizon(position), @shown.size)
   @shown.retain(it => it.position >= horizon)
-  free_spare_room(edit @shown, room)
+  free_spare_capacity(edit @shown, capacity)
   take @shown
 }

@@ -180,12 +180,12 @@ pub spec fn State.is_stopped(self) -> Bool {
   @due() is not some(due) or @standings[due].remaining <= 0
 }
 
-spec fn Standing.having_taken(self, position: Int, is_reserved: Bool) -> Standing {
+spec fn Standing.having_taken(self, position: Int, is_owner: Bool) -> Standing {
   Standing {
     ..self,
     turns: @turns + 1,
     last_position: position,
-    reserved_items: if is_reserved { (@reserved_items else 0) + 1 } else { @reserved_items },
+    reserved_items: if is_owner { (@reserved_items else 0) + 1 } else { @reserved_items },
     remaining: @remaining - 1,
   }
 }

@@ -32,14 +32,15 @@ fn Schedule.cursor(self, take shown: List<ShownKey>) -> Cursor {
 }
 
 // A batch may end long before its lists do, so one that's larger than this grows as it goes.
-const most_room = 1 << 20
+const max_capacity = 1 << 20
 
-// How many items to make room for at the start of a batch. Too many or too few only cost a copy.
-fn Schedule.room(self, limit: Size?) -> Size {
+// How many items to allocate for at the start of a batch. Too many or too few only cost a copy.
+fn Schedule.batch_capacity(self, limit: Size?) -> Size {
   proved require @is_valid()
 
   all_weight = @lanes.sum(lane => i128(lane.source.weight))
-  var room = min(@lanes.sum(lane => i128(lane.remaining)), min(limit else most_room, most_room))
+  var capacity =
+    min(@lanes.sum(lane => i128(lane.remaining)), min(limit else max_capacity, max_capacity))
   for lane in @lanes {
     if lane.source.when_empty == :skip or lane.source.weight == 0 or lane.source.min_gap > 0 {
       continue
@@ -47,28 +48,30 @@ fn Schedule.room(self, limit: Size?) -> Size {
 
     // The batch ends when this source runs out. Half as much again allows for reserved positions.
     expected = (i128(lane.remaining) + 1) * all_weight / lane.source.weight
-    room = min(room, expected + expected / 2)
+    capacity = min(capacity, expected + expected / 2)
   }
 
-  Size(room)
+  Size(capacity)
 }
 
-inline fn Schedule.take_turn(edit self, due: Size, reserver: Size?, is_reserved: Bool) {
+// Gives the next position to the source that's due. `is_owner` says that the position was kept for
+// it, as the reserver or its stand-in. Otherwise it's a turn by weight, and any reserver missed it.
+inline fn Schedule.take_turn(edit self, due: Size, reserver: Size?, is_owner: Bool) {
   proved require @is_valid() and @position < 1 << 56
   proved require @state().due() == due and @lanes[due].remaining > 0
-  proved require reserver == @state().reserver() and is_reserved == (@state().owner() is not none)
+  proved require reserver == @state().reserver() and is_owner == (@state().owner() is not none)
   claim @is_valid() and @has_sources_of(old self) and @position == old @position + 1
   claim @state() == (old self).state().next()
   claim every i, lane in old @lanes {
     @lanes[i].remaining == lane.remaining - if i == due { 1 } else { 0 }
   }
 
-  if not is_reserved {
+  if not is_owner {
     if reserver is some(index) { @miss_position(index) }
     @forfeit_skipped_turns(due)
   }
 
-  @advance(due, is_reserved)
+  @advance(due, is_owner)
 }
 
 fn Lane.is_skipped(self) -> Bool { @remaining == 0 and @source.when_empty == :skip }
@@ -149,7 +152,7 @@ fn Schedule.forfeit_skipped_turns(edit self, due: Size) {
 }
 
 // Gives the next position to a source that has an item.
-fn Schedule.advance(edit self, chosen: Size, is_reserved: Bool) {
+fn Schedule.advance(edit self, chosen: Size, is_owner: Bool) {
   proved require @is_valid() and @position < 1 << 56
   proved require chosen < @lanes.size and @lanes[chosen].remaining > 0
 
@@ -157,7 +160,7 @@ fn Schedule.advance(edit self, chosen: Size, is_reserved: Bool) {
   lane.remaining -= 1
   lane.progress.turns += 1
   lane.progress.last_position = @position
-  if is_reserved {
+  if is_owner {
     lane.progress.reserved_items = (lane.progress.reserved_items else 0) + 1
   }
 

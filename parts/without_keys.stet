@@ -18,10 +18,10 @@ fn Schedule.deal<T: Owned>(
   claim @state().ends_with(result.2, result.1.size, limit)
 
   reverse_each(edit lists)
-  room = @room(limit)
-  var (items, sources, ending) = @run(edit lists, limit, room)
-  free_spare_room(edit items, room)
-  free_spare_room(edit sources, room)
+  capacity = @batch_capacity(limit)
+  var (items, sources, ending) = @run(edit lists, limit, capacity)
+  free_spare_capacity(edit items, capacity)
+  free_spare_capacity(edit sources, capacity)
   reverse_each(edit lists)
   (items, sources, ending)
 }
@@ -32,7 +32,7 @@ fn Schedule.run<T: Owned>(
   edit self,
   edit waiting: List<List<T>>,
   limit: Size?,
-  room: Size,
+  capacity: Size,
 ) -> (List<T>, List<Size>, Ending) {
   proved require @is_valid() and @position <= farthest_start and @has_counts_of(waiting)
   claim @follows_from(old self, result.1) and @has_counts_of(waiting)
@@ -40,8 +40,8 @@ fn Schedule.run<T: Owned>(
   claim @state().ends_with(result.2, result.1.size, limit)
 
   var items = List<T>(), sources = List<Size>()
-  items.reserve(room)
-  sources.reserve(room)
+  items.reserve(capacity)
+  sources.reserve(capacity)
 
   while sources.size != limit {
     decreases @lanes.sum(lane => lane.remaining)
@@ -57,7 +57,7 @@ fn Schedule.run<T: Owned>(
     // The list itself says whether it has run out. If the lane's count did, taking the item would
     // have a guard that needs claims, and no caller could release.
     item = waiting.get(due)?.pop() else return (items, sources, :ran_out(due))
-    @take_turn(due, reserver, is_reserved: owner is not none)
+    @take_turn(due, reserver, is_owner: owner is not none)
     items.push(item)
     sources.push(due)
   }

@@ -79,7 +79,7 @@ test "what's kept of a batch is in proportion to it, however it ended and whatev
   expect kept == count * size
 }
 
-test "a cursor keeps no room for the keys that it has forgotten" {
+test "a cursor holds no spare capacity for the keys that it has forgotten" {
   plan = Plan.new([Source { weight: 1, when_empty: :stop }])
   lists: List<List<Int>> = [List.filled_by(1000, i => i)]
   count = tasks.isolated(
