@@ -26,7 +26,6 @@ fn Schedule.stop_catching_up(edit self, loss: Loss) {
   claim @is_valid() and @position == old @position
   claim @state() == (old self).state().leveled_after(loss)
 
-  prove @lanes.any(lane => lane.is_refilled_after(loss)) == @state().has_refill_after(loss)
   if not @lanes.any(lane => lane.is_refilled_after(loss)) { return }
   if @pacesetter(loss) is some(index) { @bring_spaced_up_to(@lanes[index].pace(loss)) }
 }

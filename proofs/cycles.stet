@@ -42,7 +42,6 @@ proof fn a_permitted_source_is_owed(state: State, cycles: Int) {
     prove every it in state.standings {
       if it.is_steady() and owed.is_far_ahead_of(it, state.leeway()) { slowest.owed(cycles) > 0 }
     } by {
-      prove it.turns + state.leeway() < cycles * it.source.weight
       fractions_are_ordered(
         slowest.turns + state.leeway(),
         slowest.source.weight,
