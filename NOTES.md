@@ -45,8 +45,8 @@ None.
     the lists.
 15. I can release a program that uses the package, whatever owned type my items have, and whether I
     blend by key, without keys or both. That doesn't hold yet if my calling code is under
-    `must not panic`, or if my program has claims and blends by key items that are little more than
-    a stored function. README.md gives the exact cases.
+    `must not panic`, or if my program has claims and blends by key certain items that hold a stored
+    function, such as a record with no other field. README.md gives the cases that fail.
 
 ## Other rules
 - Shares are divided among the permitted sources alone, so posts and suggestions stay at five to two
