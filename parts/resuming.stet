@@ -42,8 +42,8 @@ fn Schedule.pacesetter(self, loss: Loss) -> Size? {
   proved require @is_valid()
   claim result == @state().pacesetter(loss)
 
-  // A skipped source counts too, since it could be back before it has forfeited anything.
-  limit = @lead_limit(:gapless)
+  // The limit counts skipped sources too, since one could be back before it has forfeited anything.
+  limit = if loss == :missed_position { @lead_limit(:gapless) } else { none }
   var leader: Size? = none
   for index, lane in @lanes {
     invariant @state().sets_pace_among_first(index, leader, loss)
